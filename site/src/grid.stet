@@ -29,6 +29,26 @@ pub fn is_under(stroke: [Dab], x: F64, y: F64) -> Bool {
   false
 }
 
+// The cells of the grid whose middles are under a stroke.
+pub fn cells_under(stroke: [Dab]) -> List<Cell> {
+  (left, right) = span(stroke.flat_map(dab => [dab.0 - dab.2, dab.0 + dab.2]), width - 1)
+  (top, bottom) = span(stroke.flat_map(dab => [dab.1 - dab.2, dab.1 + dab.2]), height - 1)
+  var found = List<Cell>()
+  for y in top..=bottom {
+    for x in left..=right {
+      if is_under(stroke, F64(x) + 0.5, F64(y) + 0.5) { found.push(Cell { x, y }) }
+    }
+  }
+
+  found
+}
+
+// The first and last cells that these positions fall in, on a line of cells from 0 to `last`.
+fn span(positions: [F64], last: Int) -> (Int, Int) {
+  cells = positions.map(position => position.to_int_clamped(0, last))
+  (cells.min() else 0, cells.max() else 0)
+}
+
 fn is_between(from: Dab, to: Dab, x: F64, y: F64) -> Bool {
   (run, rise) = (to.0 - from.0, to.1 - from.1)
   length_squared = run * run + rise * rise

@@ -8,3 +8,8 @@ test "a stroke tapers from one dab to the next" {
   expect is_under(horn, 5.0, 1.9) and not is_under(horn, 5.0, 2.1)
   expect is_under(horn, 10.9, 0.0) and not is_under(horn, 11.1, 0.0)
 }
+
+test "a stroke that runs off the grid is cut off at its edge" {
+  expect cells_under([(0.0, 0.0, 1.0)]) == [Cell { x: 0, y: 0 }]
+  expect cells_under([(84.0, 68.0, 1.0)]) == [Cell { x: 83, y: 67 }]
+}
