@@ -1,0 +1,24 @@
+test "an evening's lineups grow, and its suits unravel from every edge" {
+  evening = List.filled_by(5, place => deal(700 + place))
+  expect evening.map(puzzle => puzzle.suspects.size) == [4, 6, 6, 9, 9]
+  expect evening[..4].map(puzzle => puzzle.edge) == [:hat, :socks, :tail, :nose]
+}
+
+test "an evening opens with a wolf, a goat and a fox" {
+  names = deal(5 * each(0..5)).suspects.map(suspect => suspect.animal.name())
+  expect names.has("Wolf") and names.has("Goat") and names.has("Fox")
+}
+
+test "just one pictured suspect matches the hidden silhouette" (number: Number) {
+  puzzle = deal(number)
+  pictures = List.filled_by(puzzle.suspects.size, i => puzzle.cells_of(i, puzzle.order.size))
+  expect Set.of(pictures).size == pictures.size
+}
+
+test "a number always deals the same puzzle" {
+  expect deal(123) == deal(123) and deal(123).suspects != deal(128).suspects
+}
+
+test "the culprit may stand anywhere in the lineup" {
+  expect Set.of(List.filled_by(24, i => deal(5 * i).lineup.culprit)).size == 4
+}
