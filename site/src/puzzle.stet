@@ -7,9 +7,10 @@ import ./grid { Cell, Stitch }
 import ./lineup { Lineup }
 import ./suit { Edge }
 
-// An evening is five rounds, with ever more suspects.
 pub const rounds_per_evening = 5
-const lineup_sizes = [4, 6, 6, 9, 9]
+
+// A lineup is three families, which grow as the evening goes on.
+const family_sizes = [2, 2, 2, 3, 3]
 
 // A puzzle's number settles everything about it. Its remainder is its place in an evening.
 pub const number_limit = 1_000_000_000
@@ -38,23 +39,14 @@ pub fn deal(number: Number) -> Puzzle {
     rng.sample(Species.all, 3)
   }
 
-  animals = with_lookalikes(species, lineup_sizes[place], edit rng)
+  animals = species.flat_map(kind => family(kind, family_sizes[place], edit rng))
   Puzzle.of(number, animals, rng.below(animals.size), edge) else panic("two suspects look the same")
 }
 
-// Fills a lineup by following each species with kin that differ from it in one feature.
-fn with_lookalikes(species: [Species], size: Int, edit rng: Rng) -> List<Animal> {
-  var animals = List<Animal>()
-  offset = rng.below(species.size)
-  for i, kind in species {
-    // These shares add up to `size`, and the offset decides who gets the odd ones.
-    family_size = (size + (i + offset) % species.size) / species.size
-    loans = rng.sample(Feature.all.filter(feature => kind.can_borrow(feature)), family_size - 1)
-    animals.push(Animal { species: kind })
-    animals.append(loans.map(borrowed => Animal { species: kind, borrowed }))
-  }
-
-  animals
+// A plain animal, and kin that each differ from it in one feature.
+fn family(species: Species, size: Int, edit rng: Rng) -> List<Animal> {
+  loans = rng.sample(Feature.all.filter(feature => species.can_borrow(feature)), size - 1)
+  [Animal { species }] + loans.map(borrowed => Animal { species, borrowed })
 }
 
 // Gives none if the culprit has a double.

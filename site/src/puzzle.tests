@@ -1,6 +1,6 @@
 test "an evening's lineups grow, and its suits unravel from every edge" {
   evening = List.filled_by(5, place => deal(700 + place))
-  expect evening.map(puzzle => puzzle.suspects.size) == [4, 6, 6, 9, 9]
+  expect evening.map(puzzle => puzzle.suspects.size) == [6, 6, 6, 9, 9]
   expect evening[..4].map(puzzle => puzzle.edge) == [:hat, :socks, :tail, :nose]
 }
 
@@ -20,5 +20,5 @@ test "a number always deals the same puzzle" {
 }
 
 test "the culprit may stand anywhere in the lineup" {
-  expect Set.of(List.filled_by(24, i => deal(5 * i).lineup.culprit)).size == 4
+  expect Set.of(List.filled_by(24, i => deal(5 * i).lineup.culprit)).size == 6
 }
