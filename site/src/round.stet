@@ -1,0 +1,107 @@
+// One round: the thread is pulled, it's stopped, and a suspect is named.
+import ./puzzle { Puzzle }
+
+pub type Phase = ready | unraveling | stopped | named(Int)
+
+// A right answer is sure if no other suspect still matched, and otherwise lucky.
+pub type Verdict = sure | lucky | wrong
+
+// The stitches that have come off are the first `off` of the puzzle's order. Only this file can
+// change a round, and nothing here changes its puzzle or lowers `off`.
+pub type Round { pub readonly puzzle: Puzzle, pub readonly off: Int, pub readonly phase: Phase }
+  claim 0 <= @off <= @puzzle.order.size
+
+pub fn Round.new(take puzzle: Puzzle) -> Round {
+  claim result.off == 0 and result.phase == :ready
+
+  Round { puzzle, off: 0, phase: :ready }
+}
+
+pub fn Round.intact(self) -> Int { @puzzle.order.size - @off }
+
+pub fn Round.start(edit self) {
+  claim identical(self, Round { ..old self, phase: @phase })
+  claim @phase == if old @phase == :ready { :unraveling } else { old @phase }
+
+  if @phase == :ready { @phase = :unraveling }
+}
+
+// Takes off the next stitches. The thread stops by itself when there are none left.
+pub fn Round.pull(edit self, stitches: Size) {
+  claim identical(@puzzle, old @puzzle) and @off >= old @off
+  claim if old @phase == :unraveling {
+    @off == min(old @off + stitches, @puzzle.order.size)
+  } else {
+    identical(self, old self)
+  }
+
+  if @phase != :unraveling { return }
+  @off += min(stitches, @intact())
+  if @intact() == 0 { @phase = :stopped }
+}
+
+// A thread that has been stopped can't be pulled again.
+pub fn Round.stop(edit self) {
+  claim identical(self, Round { ..old self, phase: @phase })
+  claim @phase == if old @phase == :unraveling { :stopped } else { old @phase }
+
+  if @phase == :unraveling { @phase = :stopped }
+}
+
+pub fn Round.can_name(self) -> Bool { @phase is :unraveling | :stopped }
+
+// Stops the thread, if it's still running, and gives the round's one answer.
+pub fn Round.name(edit self, suspect: Int) -> Bool {
+  claim identical(self, Round { ..old self, phase: @phase })
+  claim result == ((old @phase is :unraveling | :stopped) and 0 <= suspect < @puzzle.suspects.size)
+  claim @phase == if result { :named(suspect) } else { old @phase }
+
+  if not @can_name() or not @puzzle.lineup.has(suspect) { return false }
+  @phase = :named(suspect)
+  true
+}
+
+pub fn Round.verdict(self) -> Verdict? {
+  spec is_right = @phase == :named(@puzzle.lineup.culprit)
+  claim (result is none) == (@phase is not :named(_))
+  claim (result == some(:lucky)) == (is_right and @puzzle.lineup.is_in_doubt(@off))
+  claim (result == some(:sure)) == (is_right and not @puzzle.lineup.is_in_doubt(@off))
+
+  :named(suspect) = @phase else return none
+  if suspect != @puzzle.lineup.culprit { return :wrong }
+  if @off < @puzzle.lineup.decisive_at() { :lucky } else { :sure }
+}
+
+// A right answer earns a point for each stitch that's still on.
+pub fn Round.points(self) -> Int {
+  claim result
+    == if @phase == :named(@puzzle.lineup.culprit) { @puzzle.order.size - @off } else { 0 }
+
+  if @verdict() is some(:sure | :lucky) { @intact() } else { 0 }
+}
+
+// These are the ways in which a player could be cheated.
+pub proof fn is_fair(round: Round, suspect: Int) {
+  require round.phase == :named(suspect)
+
+  spec lineup = round.puzzle.lineup
+
+  // Someone who names the only suspect that fits what they've seen isn't called wrong, or lucky.
+  claim if every other in 0..lineup.silhouettes.size {
+    lineup.matches(other, round.off) == (other == suspect)
+  } {
+    round.verdict() == some(:sure)
+  }
+
+  // Waiting for the last stitch always takes luck out of it.
+  claim if round.intact() == 0 { round.verdict() != some(:lucky) }
+
+  // No answer costs points.
+  claim round.points() >= 0
+}
+
+pub proof fn earlier_earns_more(early: Round, late: Round) {
+  require identical(early.puzzle, late.puzzle) and early.off < late.off
+  require early.verdict() is some(:sure | :lucky)
+  claim early.points() > late.points()
+}
