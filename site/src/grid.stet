@@ -15,6 +15,10 @@ pub fn Stitch.cells(self) -> List<Cell> {
   [Cell { x, y }, Cell { x: x + 1, y }, Cell { x, y: y + 1 }, Cell { x: x + 1, y: y + 1 }]
 }
 
+pub fn Stitch.middle(self) -> (F64, F64) {
+  ((F64(@column) + 0.5) * F64(stitch_size), (F64(@row) + 0.5) * F64(stitch_size))
+}
+
 // The x and y of a brush's middle, and its radius, all in cells.
 pub type Dab = (F64, F64, F64)
 

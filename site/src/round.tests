@@ -17,14 +17,14 @@ fn outcome(stitches: Size, suspect: Int) -> (Verdict?, Int) {
 
 test "a right answer is lucky until the decisive stitch is off" {
   decisive = pulled(0).puzzle.lineup.decisive_at()
-  expect outcome(0, 0) == (some(:lucky), 854)
-  expect outcome(decisive - 1, 0) == (some(:lucky), 855 - decisive)
-  expect outcome(decisive, 0) == (some(:sure), 854 - decisive)
-  expect outcome(854, 0) == (some(:sure), 0)
+  expect outcome(0, 0) == (some(:lucky), 900)
+  expect outcome(decisive - 1, 0) == (some(:lucky), 901 - decisive)
+  expect outcome(decisive, 0) == (some(:sure), 900 - decisive)
+  expect outcome(900, 0) == (some(:sure), 0)
 }
 
 test "a wrong answer earns nothing, even if that suspect still matched" {
-  expect outcome(each(0, 854), 1) == (some(:wrong), 0)
+  expect outcome(each(0, 900), 1) == (some(:wrong), 0)
 }
 
 test "the thread stops by itself when the wool runs out" {

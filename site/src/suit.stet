@@ -6,15 +6,15 @@ pub type Piece = bobble | ear | hat | face | scarf | fleece | sock
 
 fn Piece.strokes(self) -> List<Stroke> {
   match self {
-    :bobble => [[(59, 3, 4.6)]]
-    :ear => [[(58, 24, 2), (53, 27, 3.2), (48, 30, 2)]]
-    :hat => [[(51, 17, 5), (54, 11, 6), (64, 11, 6), (68, 17, 5)], [(51, 17, 5), (68, 17, 5)]]
+    :bobble => [[(60, 4, 4)]]
+    :ear => [[(57, 25, 2), (51, 26, 3.2), (45, 28, 2)]]
+    :hat => [[(51, 17, 5), (54, 11, 6), (64, 11, 6), (68, 17, 5)], [(51, 18, 5), (69, 18, 5)]]
     :face => [[(63, 27, 9), (75, 31, 7.6)]]
-    :scarf => [[(52, 31, 3.4), (58, 37, 3.4), (68, 40, 3.4)], [(66, 41, 3), (68, 51, 3)]]
+    :scarf => [[(52, 31, 3.4), (58, 37, 3.4), (68, 40, 3.4)], [(67, 41, 3), (67, 51, 3)]]
     :fleece => [
-      [(20, 41, 14), (48, 41, 14)],
-      [(6, 36, 6.4)], [(13, 30, 7.6)], [(24, 28, 7.6)], [(36, 28, 7.6)], [(49, 27, 8)],
-      [(7, 46, 7.4)], [(14, 52, 7.4)], [(26, 52, 6)], [(37, 52, 7)], [(49, 52, 6)], [(58, 47, 8)],
+      [(3, 41, 3), (20, 40, 16), (48, 40, 16)],
+      [(6, 36, 6.4)], [(12, 28, 7.6)], [(22, 24, 8)], [(36, 22, 8)], [(47, 27, 9)],
+      [(7, 46, 7.4)], [(14, 52, 7.4)], [(26, 52, 6)], [(38, 52, 6)], [(49, 52, 6)], [(58, 46, 8)],
     ]
     :sock => [[(24, 54, 9.6), (24, 68, 9.6)], [(50, 54, 9.6), (50, 68, 9.6)]]
   }
@@ -22,8 +22,7 @@ fn Piece.strokes(self) -> List<Stroke> {
 
 // Gives none where the suit has no stitch.
 pub fn piece_at(stitch: Stitch) -> Piece? {
-  x = (F64(stitch.column) + 0.5) * F64(grid.stitch_size)
-  y = (F64(stitch.row) + 0.5) * F64(grid.stitch_size)
+  (x, y) = stitch.middle()
   Piece.all.first_where(piece => piece.strokes().any(stroke => grid.is_under(stroke, x, y)))
 }
 
