@@ -1,8 +1,9 @@
 @import "stet/look";
 
-@palette { color: #f2bf4b }
+@palette { color: #8a5fb0 }
 
-:root, .dark {
+/* It's always dusk here, whatever the device prefers. */
+:root:has(.dark), .dark {
   --background: #211829;
   --card: #2e2338;
   --popover: #2e2338;
@@ -26,6 +27,7 @@ main { display: grid; gap: 1rem; max-width: 76rem; margin: 0 auto; padding: 0.9r
 main > * { min-width: 0; }
 h1 { font-size: clamp(1.35rem, 3vw, 2rem); }
 h2 { font-size: 1.35rem; }
+h2, h3 { font-family: var(--font-heading); }
 
 .panel { background: var(--card); border-radius: 14px; }
 

@@ -1,16 +1,17 @@
+import ./controls { Controls }
 import ./game
 import ./pen { Pen }
+import ./suspects { Suspects }
 
 view Page() {
   <main class="dark">
     <header><h1>"Something in Sheep’s Clothing"</h1></header>
     <div class="yard">
       <section class="panel" aria-label="The pen">
-        <Pen/>
-        <button on.click={game.start()}>"Pull the thread"</button>
-        <button on.click={game.stop()}>"Stop the thread"</button>
-        <p id="intact">{game.round.intact()}</p>
+        <Pen key={game.round.puzzle.number}/>
+        <Controls/>
       </section>
+      <Suspects key={game.round.puzzle.number}/>
     </div>
   </main>
 }

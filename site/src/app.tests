@@ -1,14 +1,81 @@
 import test_tabs { css, open_tab, wait }
 
-test "the suit unravels from when the thread is pulled until it's stopped" with test_tabs {
-  tab = open_tab("/")
-  tab.set_frame_rate(10)
+import ./player { open_suit, pull_until, stitches_off, text }
+
+with test_tabs
+
+test "the suit unravels from when the thread is pulled until it's stopped, and no further" {
+  tab = open_suit(7)
   wait(1s)
-  expect tab.texts(css("#intact")) == ["900"]
-  tab.click("Pull the thread")
-  wait(2s)
+  expect text(tab, "#stake") == "900 stitches left" and tab.is_disabled("Bear")
+  off = pull_until(tab, 20)
   tab.click("Stop the thread")
-  intact = tab.texts(css("#intact"))
-  wait(2s)
-  expect intact != ["900"] and tab.texts(css("#intact")) == intact
+  wait(1s)
+  tab.press("enter")
+  wait(1s)
+  expect stitches_off(tab) == off and tab.is_visible("So, who’s in there?")
+}
+
+test "a right answer earns a point for each stitch that's left" {
+  tab = open_suit(7)
+  off = pull_until(tab, 140)
+  tab.click("Stop the thread")
+  tab.click("Bear")
+  expect text(tab, "#message h2") == "Well spotted! It was the Bear."
+  expect text(tab, "#stake") == "+{900 - off} points"
+  expect text(tab, "li:has(.stamp) .name, .stamp") == "Bear | In the suit"
+}
+
+test "a right answer is lucky while others still match, and they're pointed out" {
+  tab = open_suit(7)
+  off = pull_until(tab, 85)
+  tab.click("Bear")
+  wait(1s)
+  expect text(tab, "#message h2") == "Lucky! It was the Bear."
+  expect text(tab, "#stake") == "+{900 - off} points"
+  expect text(tab, "li:has(.rival) .name") == "Stag | Camel"
+}
+
+test "a wrong answer earns nothing, and can't be changed" {
+  tab = open_suit(7)
+  _ = pull_until(tab, 5)
+  tab.click("Stag")
+  tab.click("Bear")
+  expect text(tab, "#message h2") == "Fleeced! It was the Bear."
+  expect text(tab, "#stake") == "+0 points"
+  expect text(tab, "li:has(.mistaken) .name") == "Stag"
+}
+
+test "a double click neither spends the stop nor starts the next suit" {
+  tab = open_suit(7)
+  tab.double_click("Pull the thread")
+  wait(1s)
+  expect tab.is_visible("Stop the thread")
+  tab.click("Bear")
+  tab.double_click("Next suit")
+  wait(1s)
+  expect stitches_off(tab) == 0 and tab.is_visible("Pull the thread")
+}
+
+test "time in another tab costs no more than a frame's wool" {
+  tab = open_suit(7)
+  off = pull_until(tab, 5)
+  tab.hide()
+  wait(1m)
+  tab.show()
+  wait(100ms)
+  expect off <= stitches_off(tab) <= off + 3
+}
+
+test "when the wool runs out, the page still waits for an answer" {
+  set_time_limit(120s)
+  tab = open_suit(7)
+  expect pull_until(tab, 900) == 900 and tab.is_visible("So, who’s in there?")
+  tab.click("Bear")
+  expect text(tab, "#stake, #message h2") == "+0 points | Well spotted! It was the Bear."
+}
+
+test "an address with a bad number deals a fresh suit" {
+  tab = open_tab("/?suit={each("wolf", "-1", "1000000000")}")
+  expect tab.is_visible("Pull the thread") and tab.is_visible("Wolf")
 }

@@ -1,14 +1,42 @@
 // The round that's being played, and the clock that pulls its thread.
-import ./puzzle
+import router
+
+import ./puzzle { Number, rounds_per_evening }
 import ./round { Round }
 
-pub var round = Round(puzzle.deal(0))
+pub var round = Round(puzzle.deal(linked_number() else fresh_number(0)))
 
 // How many stitches' worth of thread has been wound, including part of the next.
 pub var wound = 0.0
 
-pub fn start() { @round.start() }
-pub fn stop() { @round.stop() }
+// An address such as "?suit=5" deals that puzzle.
+fn linked_number() -> Number? { Number.of(try (try router.query("suit")).to_int()) }
+
+fn fresh_number(rounds_played: Int) -> Number {
+  evening = Random.below(puzzle.number_limit / rounds_per_evening)
+  evening * rounds_per_evening + rounds_played % rounds_per_evening
+}
+
+// The page's main button.
+pub action advance() {
+  skip if running
+
+  match @round.phase {
+    :ready => @round.start()
+    :unraveling | :stopped => @round.stop()
+    :named(_) => deal_next()
+  }
+
+  // A stop can't be undone, so a double click counts as one.
+  await sleep(400ms)
+}
+
+fn deal_next() {
+  @round = Round(puzzle.deal(fresh_number(@round.puzzle.number + 1)))
+  @wound = 0.0
+}
+
+pub fn choose(suspect: Int) { _ = @round.name(suspect) }
 
 // The thread starts gently, and gathers speed.
 fn stitches_per_second(off: Int) -> F64 { 14.0 + F64(off) / 20.0 }

@@ -2,7 +2,7 @@
 import browser
 import math { tau }
 
-import ./grid { Cell }
+import ./grid { Cell, Stitch, stitch_size }
 
 pub type Context = CanvasRenderingContext2D
 
@@ -27,6 +27,18 @@ pub fn Frame.begin(self, canvas: HTMLCanvasElement?) -> Context? {
 pub fn cells(context: Context, filled: [Cell], color: Str) {
   context.fill_style = color
   for cell in filled { context.fill_rect(cell.x, cell.y, 1, 1) }
+}
+
+pub fn stitches(context: Context, filled: [Stitch], color: Str) {
+  context.fill_style = color
+  for stitch in filled {
+    context.fill_rect(
+      stitch.column * stitch_size,
+      stitch.row * stitch_size,
+      stitch_size,
+      stitch_size,
+    )
+  }
 }
 
 pub fn disc(context: Context, x: F64, y: F64, radius: F64, color: Str) {

@@ -1,0 +1,54 @@
+// The bar under the pen: what's at stake, what to do next, and the main button.
+import ./game
+import ./round { Phase, Verdict }
+
+table button_label(phase: Phase) -> Str {
+  :ready      => "Pull the thread"
+  :unraveling => "Stop the thread"
+  :stopped    => "Pick a suspect"
+  :named(_)   => "Next suit"
+}
+
+table headline(verdict: Verdict) -> Str {
+  :sure  => "Well spotted!"
+  :lucky => "Lucky!"
+  :wrong => "Fleeced!"
+}
+
+pub view Controls() {
+  <div class="controls {game.round.verdict()?.name else "open"}">
+    <p id="stake">
+      if game.round.verdict() is none {
+        <strong>{game.round.intact()}</strong> " stitches left"
+      } else {
+        <strong>"+{game.round.points()}"</strong> " points"
+      }
+    </p>
+    <div id="message" role="status"><Message/></div>
+    <button
+      id="advance"
+      class="primary"
+      aria-disabled={game.round.phase == :stopped}
+      on.click={game.advance()}
+    >
+      {button_label(game.round.phase)}
+    </button>
+  </div>
+}
+
+view Message() {
+  if game.round.verdict() is some(verdict) {
+    <h2><em>{headline(verdict)}</em> " It was the {game.round.puzzle.culprit().animal.name()}."</h2>
+  } else if game.round.phase == :ready {
+    <h2>"That is not a sheep."</h2>
+    <p>
+      "Unravel it, and name who’s inside. A right answer earns a point for each stitch left on."
+    </p>
+  } else if game.round.phase == :unraveling {
+    <h2>"Stop as early as you dare."</h2>
+    <p>"You only get one stop. After that, take as long as you like to choose."</p>
+  } else {
+    <h2>"So, who’s in there?"</h2>
+    <p>"Compare what’s showing with the suspects, and pick one."</p>
+  }
+}

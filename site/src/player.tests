@@ -1,0 +1,36 @@
+// Steps that the page tests share. They use these puzzles, in which the culprit has a star.
+//
+// 5, from the hat: Wolf, Long-eared Wolf, Goat, Portly Goat, *Fox, Portly Fox
+// 7, from the tail: *Bear, Cat-tailed Bear, Stag, Cat-tailed Stag, Camel, Fox-tailed Camel
+import test_tabs { BrowserTab, TestColor, css, open_tab, wait }
+
+import ./paint { Frame }
+
+pub fn open_suit(number: Int) -> BrowserTab {
+  tab = open_tab("/?suit={number}")
+  tab.set_frame_rate(10)
+  tab
+}
+
+pub fn text(tab: BrowserTab, selector: Str) -> Text { tab.texts(css(selector)).join(" | ") }
+
+pub fn stitches_off(tab: BrowserTab) -> Int {
+  900 - (text(tab, "#stake strong").to_int() else panic("the stake isn't a number"))
+}
+
+// Leaves the thread running, with at least this many stitches off. Returns how many that is.
+pub fn pull_until(tab: BrowserTab, stitches: Int) -> Int {
+  tab.click("Pull the thread")
+  while stitches_off(tab) < stitches { wait(500ms) }
+
+  stitches_off(tab)
+}
+
+pub fn cell_color(tab: BrowserTab, canvas: Str, frame: Frame, x: Int, y: Int) -> TestColor {
+  box = tab.bounding_box(css(canvas))
+  across = (F64(x - frame.left) + 0.5) / F64(frame.width)
+  down = (F64(y - frame.top) + 0.5) / F64(frame.height)
+  tab.color_at(css(canvas), across * box.width, down * box.height)
+}
+
+pub const ink = TestColor { r: 30, g: 20, b: 40, a: 255 }

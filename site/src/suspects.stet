@@ -1,0 +1,73 @@
+// The suspects' portraits, which are also the buttons that name them.
+import browser
+
+import ./game
+import ./paint { Frame }
+
+const frame = Frame { left: -1, top: -1, width: 86, height: 70, scale: 4 }
+
+pub view Suspects() {
+  <section class="suspects" aria-labelledby="suspects-title">
+    <header>
+      <h2 id="suspects-title">"The suspects"</h2>
+      <p class="muted">
+        if game.round.phase == :ready {
+          "Exactly one is in the suit. Note how they differ."
+        } else {
+          "The orange patch is what you’ve uncovered."
+        }
+      </p>
+    </header>
+    <ul
+      class.crowded={game.round.puzzle.suspects.size > 6}
+      class.waiting={game.round.phase == :stopped}
+    >
+      for suspect in 0..game.round.puzzle.suspects.size { <li><Card suspect={suspect}/></li> }
+    </ul>
+  </section>
+}
+
+view Card(suspect: Int) {
+  live name = game.round.puzzle.suspects[suspect].animal.name()
+
+  <button
+    class="plain"
+    aria-label={@name}
+    disabled={game.round.phase == :ready}
+    on.click={game.choose(suspect)}
+  >
+    <Portrait suspect={suspect}/>
+    <span class="name">{@name}</span>
+    if game.round.phase is :named(named) {
+      if suspect == game.round.puzzle.lineup.culprit {
+        <span class="stamp culprit">"In the suit"</span>
+      } else if suspect == named {
+        <span class="stamp mistaken">"Your answer"</span>
+      } else if game.round.puzzle.lineup.rivals(game.round.off).has(suspect) {
+        <span class="stamp rival">"Still matched"</span>
+      }
+    }
+  </button>
+}
+
+view Portrait(suspect: Int) {
+  var canvas: HTMLCanvasElement? = none
+  var body = game.round.puzzle.cells_of(suspect, game.round.puzzle.order.size)
+
+  task repaint {
+    run while @canvas is not none
+    restart on game.round.off
+
+    context = frame.begin(@canvas) else return
+    paint.stitches(context, game.round.puzzle.order[..game.round.off], "#f7b46e")
+    paint.stitches(context, game.round.puzzle.order[game.round.off..], "#fffaf0")
+    paint.cells(context, @body, paint.ink)
+  }
+
+  <canvas
+    id="portrait-{suspect}"
+    width={frame.pixel_width()}
+    height={frame.pixel_height()}
+    on.mount={@canvas = element}
+  ></canvas>
+}
