@@ -30,6 +30,7 @@ h2 { font-size: 1.35rem; }
 h2, h3 { font-family: var(--font-heading); }
 
 .panel { background: var(--card); border-radius: 14px; }
+.panel.padded { padding: clamp(0.9rem, 2vw, 1.4rem); }
 
 /* The pen is as large as it can be with its controls still in the window. */
 .yard {

@@ -2,6 +2,7 @@ import ./controls { Controls }
 import ./game
 import ./pen { Pen }
 import ./suspects { Suspects }
+import ./timeline { Timeline }
 
 view Page() {
   <main class="dark">
@@ -13,5 +14,8 @@ view Page() {
       </section>
       <Suspects key={game.round.puzzle.number}/>
     </div>
+    if game.round.verdict() is not none {
+      <Timeline puzzle={game.round.puzzle} off={game.round.off}/>
+    }
   </main>
 }

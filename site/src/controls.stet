@@ -1,4 +1,5 @@
 // The bar under the pen: what's at stake, what to do next, and the main button.
+import ./clues
 import ./game
 import ./round { Phase, Verdict }
 
@@ -39,6 +40,7 @@ pub view Controls() {
 view Message() {
   if game.round.verdict() is some(verdict) {
     <h2><em>{headline(verdict)}</em> " It was the {game.round.puzzle.culprit().animal.name()}."</h2>
+    <p>{clues.timing(game.round.puzzle, game.round.off)}</p>
   } else if game.round.phase == :ready {
     <h2>"That is not a sheep."</h2>
     <p>

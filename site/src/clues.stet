@@ -1,0 +1,37 @@
+// Puts the evidence in terms of the body: which part it was that cleared a suspect.
+import ./anatomy { Part }
+import ./puzzle { Puzzle }
+
+// The part that an innocent suspect has, or lacks, under the stitch that clears them.
+pub fn telltale(puzzle: Puzzle, suspect: Int) -> Part {
+  require suspect != puzzle.lineup.culprit
+
+  for cell in puzzle.order[puzzle.lineup.matches_until(suspect)].cells() {
+    match (puzzle.culprit().chart.part_at(cell), puzzle.suspects[suspect].chart.part_at(cell)) {
+      (some(part), none) | (none, some(part)) => return part
+      else => continue
+    }
+  }
+
+  panic("the scraps differ, so one of their cells must")
+}
+
+// The innocent suspect who's cleared last.
+pub fn closest_rival(puzzle: Puzzle) -> Int {
+  closest = puzzle.lineup.rivals(0).max_by(suspect => puzzle.lineup.matches_until(suspect))
+  closest else panic("a lineup has several suspects")
+}
+
+// Compares the moment at which the thread was stopped with when the evidence became decisive.
+pub fn timing(puzzle: Puzzle, off: Int) -> Text {
+  decisive = puzzle.lineup.decisive_at()
+  part = telltale(puzzle, closest_rival(puzzle)).name
+  gap = (off - decisive).abs().with_noun("stitch", "stitches")
+  if off < decisive {
+    "You stopped {gap} before the {part} would have settled it."
+  } else if off > decisive {
+    "You stopped {gap} after the {part} had settled it."
+  } else {
+    "You stopped on the very stitch where the {part} settled it."
+  }
+}

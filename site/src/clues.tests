@@ -1,0 +1,29 @@
+import ./animal { Animal }
+
+// A plain wolf is in the suit. The others have more of something, or less.
+fn wolves() -> Puzzle {
+  animals = [
+    Animal { species: :wolf, borrowed: :antlers },
+    Animal { species: :wolf, borrowed: :round_belly },
+    Animal { species: :wolf },
+    Animal { species: :wolf, borrowed: :humps },
+    Animal { species: :wolf, borrowed: :round_ears },
+  ]
+
+  Puzzle.of(0, animals, 2, :hat) else panic("they differ")
+}
+
+test "a suspect is cleared by the part in which it differs" {
+  puzzle = wolves()
+  expect [0, 1, 3, 4].map(suspect => telltale(puzzle, suspect)) == [:horns, :belly, :back, :ears]
+  expect closest_rival(puzzle) == 1
+}
+
+test "the stop is compared with the decisive stitch" {
+  puzzle = wolves()
+  decisive = puzzle.lineup.decisive_at()
+  expect timing(puzzle, decisive - 1)
+    == "You stopped 1 stitch before the belly would have settled it."
+  expect timing(puzzle, decisive) == "You stopped on the very stitch where the belly settled it."
+  expect timing(puzzle, decisive + 9) == "You stopped 9 stitches after the belly had settled it."
+}

@@ -1,0 +1,53 @@
+// After an answer, each suspect gets a strand that runs for as long as they matched.
+import ./clues
+import ./puzzle { Puzzle }
+
+pub view Timeline(puzzle: Puzzle, off: Int) {
+  <section class="panel padded" aria-labelledby="timeline-title">
+    <h2 id="timeline-title">"When could you have known?"</h2>
+    <p class="muted">
+      "Each strand runs for as long as that suspect matched everything uncovered."
+    </p>
+    <div class="chart">
+      <ul id="strands">
+        for suspect in 0..puzzle.suspects.size {
+          <Strand puzzle={puzzle} suspect={suspect} off={off}/>
+        }
+      </ul>
+      <div class="marks">
+        decisive = puzzle.lineup.decisive_at()
+        <Mark id="stop-mark" position={percent(puzzle, off)}>"You stopped at stitch {off}"</Mark>
+        <Mark id="decisive-mark" position={percent(puzzle, decisive)}>
+          "Decisive at stitch {decisive}"
+        </Mark>
+      </div>
+    </div>
+  </section>
+}
+
+fn percent(puzzle: Puzzle, stitches: Int) -> F64 { 100.0 * F64(stitches) / F64(puzzle.order.size) }
+
+view Strand(puzzle: Puzzle, suspect: Int, off: Int) {
+  <li>
+    <span class="who">{puzzle.suspects[suspect].animal.name()}</span>
+    if suspect == puzzle.lineup.culprit {
+      <span class="strand culprit"></span>
+      <span class="fate">"In the suit"</span>
+    } else {
+      cleared_at = puzzle.lineup.matches_until(suspect) + 1
+      <span
+        class="strand"
+        class.rival={off < cleared_at}
+        style.width="{percent(puzzle, cleared_at)}%"
+      ></span>
+      <span class="fate">"Wrong {clues.telltale(puzzle, suspect).name}, at {cleared_at}"</span>
+    }
+  </li>
+}
+
+// The label slides along its line, so that it stays inside the chart at either end.
+view Mark(id: HtmlName, position: F64, children: view()) {
+  <div id={id} class="mark" style.left="{position}%">
+    <span style.translate="{-position}%">children()</span>
+  </div>
+}
