@@ -1,5 +1,7 @@
 // Puts the evidence in terms of the body: which part it was that cleared a suspect.
 import ./anatomy { Part }
+import ./animal
+import ./grid { Cell }
 import ./puzzle { Puzzle }
 
 // The part that an innocent suspect has, or lacks, under the stitch that clears them.
@@ -14,6 +16,17 @@ pub fn telltale(puzzle: Puzzle, suspect: Int) -> Part {
   }
 
   panic("the scraps differ, so one of their cells must")
+}
+
+// The cells that either a suspect or the culprit fills, but not both.
+pub fn differences(puzzle: Puzzle, suspect: Int) -> List<Cell> {
+  hidden = puzzle.lineup.silhouettes[puzzle.lineup.culprit]
+  var cells = List<Cell>()
+  for i, scrap in puzzle.lineup.silhouettes[suspect] {
+    cells.append(animal.filled_cells(puzzle.order[i], scrap ^ hidden[i]))
+  }
+
+  cells
 }
 
 // The innocent suspect who's cleared last.

@@ -1,6 +1,7 @@
 // The round that's being played, and the clock that pulls its thread.
 import router
 
+import ./clues
 import ./puzzle { Number, rounds_per_evening }
 import ./round { Round }
 
@@ -8,6 +9,9 @@ pub var round = Round(puzzle.deal(linked_number() else fresh_number(0)))
 
 // How many stitches' worth of thread has been wound, including part of the next.
 pub var wound = 0.0
+
+// After an answer, the pen shows where this innocent suspect differs from the culprit.
+pub var compared: Int? = none
 
 // An address such as "?suit=5" deals that puzzle.
 fn linked_number() -> Number? { Number.of(try (try router.query("suit")).to_int()) }
@@ -34,9 +38,18 @@ pub action advance() {
 fn deal_next() {
   @round = Round(puzzle.deal(fresh_number(@round.puzzle.number + 1)))
   @wound = 0.0
+  @compared = none
 }
 
-pub fn choose(suspect: Int) { _ = @round.name(suspect) }
+// The first suspect to be chosen is the answer, and any later one is only compared.
+pub fn choose(suspect: Int) {
+  is_culprit = suspect == @round.puzzle.lineup.culprit
+  if @round.name(suspect) {
+    @compared = if is_culprit { clues.closest_rival(@round.puzzle) } else { suspect }
+  } else if @round.verdict() is not none {
+    @compared = if is_culprit { none } else { suspect }
+  }
+}
 
 // The thread starts gently, and gathers speed.
 fn stitches_per_second(off: Int) -> F64 { 14.0 + F64(off) / 20.0 }

@@ -56,3 +56,37 @@ pub fn line(context: Context, points: [(F64, F64)], width: F64, color: Str) {
 
   context.stroke()
 }
+
+// Traces the border between these cells and the rest.
+pub fn outline(context: Context, filled: [Cell], width: F64, color: Str) {
+  inside = Set.of(filled)
+  context.stroke_style = color
+  context.line_width = width
+  context.begin_path()
+  for Cell { x, y } in filled {
+    for (step, side) in [(-1, 0), (1, 1)] {
+      if not inside.has(Cell { x: x + step, y }) { segment(context, x + side, y, 0, 1) }
+      if not inside.has(Cell { x, y: y + step }) { segment(context, x, y + side, 1, 0) }
+    }
+  }
+
+  context.stroke()
+}
+
+// Gives cells that have been filled the sheen of cross-stitch.
+pub fn crosses(context: Context, filled: [Cell]) {
+  context.stroke_style = "#ffffff26"
+  context.line_width = 0.22
+  context.begin_path()
+  for Cell { x, y } in filled {
+    segment(context, x, y, 1, 1)
+    segment(context, x, y + 1, 1, -1)
+  }
+
+  context.stroke()
+}
+
+fn segment(context: Context, x: Int, y: Int, run: Int, rise: Int) {
+  context.move_to(x, y)
+  context.line_to(x + run, y + rise)
+}

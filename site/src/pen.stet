@@ -2,50 +2,93 @@
 import browser
 
 import ./game
-import ./paint { Context }
-import ./round { Round }
+import ./paint
 import ./scenery { frame }
+import ./unmasking
 import ./wool { Wool }
 
 pub view Pen() {
-  var stage: HTMLCanvasElement? = none
-  var wool: Wool? = none
-
-  task repaint {
-    run while @wool is not none
-    restart on game.wound
-
-    context = frame.begin(@stage) else return
-    if @wool is some(wool) { draw(context, wool, game.round) }
-  }
-
-  <div class="pen">
+  <div class="pen" class.over={game.round.verdict() is not none}>
     <canvas
       width={frame.pixel_width()}
       height={frame.pixel_height()}
       aria-hidden="true"
       on.mount={scenery.draw(element)}
     ></canvas>
-    <canvas
-      id="stage"
-      width={frame.pixel_width()}
-      height={frame.pixel_height()}
-      role="img"
-      aria-label="Something in a knitted sheep suit"
-      on.mount={
-        @stage = element
-        @wool = Wool(game.round.puzzle.edge)
-      }
-    ></canvas>
+    <Suit/>
+    if game.round.verdict() is not none {
+      <Unmasked/>
+      <Legend/>
+    }
   </div>
 }
 
-// Nothing is drawn under a stitch that's still on, so nothing can show through the knitting.
-fn draw(context: Context, wool: Wool, round: Round) {
-  intact = round.puzzle.order[round.off..]
-  wool.draw(context, intact)
-  wool.draw_thread(context, intact.first(), game.wound)
+view Suit() {
+  var canvas: HTMLCanvasElement? = none
+  var wool: Wool? = none
 
-  // The silhouette goes on last, so that neither the eye nor the thread can hide any evidence.
-  paint.cells(context, round.puzzle.cells_of(round.puzzle.lineup.culprit, round.off), paint.ink)
+  // Nothing is drawn under a stitch that's still on, so nothing can show through the knitting.
+  task repaint {
+    run while @wool is not none
+    restart on game.wound
+
+    context = frame.begin(@canvas) else return
+    if @wool is some(wool) {
+      intact = game.round.puzzle.order[game.round.off..]
+      wool.draw(context, intact)
+      wool.draw_thread(context, intact.first(), game.wound)
+    }
+
+    // The silhouette goes on last, so that neither the eye nor the thread can hide any evidence.
+    showing = game.round.puzzle.cells_of(game.round.puzzle.lineup.culprit, game.round.off)
+    paint.cells(context, showing, paint.ink)
+  }
+
+  <canvas
+    id="stage"
+    width={frame.pixel_width()}
+    height={frame.pixel_height()}
+    role="img"
+    aria-label="Something in a knitted sheep suit"
+    on.mount={
+      @canvas = element
+      @wool = Wool(game.round.puzzle.edge)
+    }
+  ></canvas>
+}
+
+view Unmasked() {
+  var canvas: HTMLCanvasElement? = none
+
+  task repaint {
+    run while @canvas is not none
+    restart on game.compared
+
+    context = frame.begin(@canvas) else return
+    puzzle = game.round.puzzle
+    unmasking.draw_culprit(context, puzzle.culprit())
+    if game.compared is some(suspect) { unmasking.draw_comparison(context, puzzle, suspect) }
+    if game.round.off > 0 {
+      unmasking.draw_pin(context, puzzle.order[game.round.off - 1])
+    }
+  }
+
+  <canvas
+    id="unmasked"
+    width={frame.pixel_width()}
+    height={frame.pixel_height()}
+    role="img"
+    aria-label="The {game.round.puzzle.culprit().animal.name()}, out of its suit"
+    on.mount={@canvas = element}
+  ></canvas>
+}
+
+view Legend() {
+  <ul id="legend">
+    if game.round.off > 0 { <li class="pin">"Where you stopped"</li> }
+    if game.compared is some(suspect) {
+      <li class="patch">"Where the {game.round.puzzle.suspects[suspect].animal.name()} differs"</li>
+      <li class="ring">"The first stitch to show it"</li>
+    }
+  </ul>
 }

@@ -1,8 +1,8 @@
-import test_tabs { BrowserTab, wait }
+import test_tabs { BrowserTab, TestColor, role, wait }
 
 import ./animal { Animal }
 import ./grid { Cell }
-import ./player { cell_color, ink, open_suit, pull_until }
+import ./player { cell_color, ink, open_suit, pull_until, text }
 
 with test_tabs
 
@@ -22,4 +22,26 @@ test "the pen shows the culprit where the wool has gone, and wool everywhere els
 
   expect is_ink(tab, 57, 17) and cell_color(tab, "#stage", frame, 60, 4).a == 0
   expect cell_color(tab, "#stage", frame, 36, 42).r > 180
+}
+
+test "after an answer, the pen marks the stop and the stitch that clears a chosen suspect" {
+  tab = open_suit(5)
+  expect pull_until(tab, 1) == 7
+  tab.click("Fox")
+  expect tab.is_visible(role(:img, "The Fox, out of its suit"))
+  expect text(tab, "#legend .patch") == "Where the Portly Fox differs"
+  expect cell_color(tab, "#unmasked", frame, 37, 52) == TestColor { r: 255, g: 255, b: 255, a: 153 }
+
+  // The long ears first show under the stitch whose middle is at (63, 7).
+  mint = TestColor { r: 127, g: 214, b: 176, a: 255 }
+  expect cell_color(tab, "#unmasked", frame, 65, 7) != mint
+  tab.click("Long-eared Wolf")
+  expect text(tab, "#legend .patch") == "Where the Long-eared Wolf differs"
+  expect cell_color(tab, "#unmasked", frame, 37, 52).a == 0
+  expect cell_color(tab, "#unmasked", frame, 65, 7) == mint
+
+  // The seventh stitch starts the suit's third row, on the left.
+  expect cell_color(tab, "#unmasked", frame, 55, 5) == TestColor { r: 242, g: 191, b: 75, a: 255 }
+  tab.click("Fox")
+  expect text(tab, "#legend li") == "Where you stopped"
 }

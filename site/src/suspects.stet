@@ -13,6 +13,8 @@ pub view Suspects() {
       <p class="muted">
         if game.round.phase == :ready {
           "Exactly one is in the suit. Note how they differ."
+        } else if game.round.phase is :named(_) {
+          "Pick anyone to see where they differ from the culprit."
         } else {
           "The orange patch is what you’ve uncovered."
         }
