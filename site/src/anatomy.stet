@@ -1,4 +1,6 @@
 // The parts of a body, and the shapes that each one can take.
+import json { Json }
+
 import ./grid { Stroke }
 
 pub table Part | label: Str {
@@ -11,6 +13,8 @@ pub table Part | label: Str {
   legs         | "Legs"
   tail         | "Tail"
 }
+
+pub Part is Json
 
 // A feature that's striking enough for another species to borrow has an adjective.
 pub table Feature | part: Part | adjective: Str? {

@@ -1,15 +1,17 @@
 import ./controls { Controls }
 import ./game
 import ./pen { Pen }
+import ./scoreboard { Nightfall, Scoreboard }
 import ./suspects { Suspects }
 import ./timeline { Timeline }
 
 view Page() {
   <main class="dark">
-    <header><h1>"Something in Sheep’s Clothing"</h1></header>
+    <header><h1>"Something in Sheep’s Clothing"</h1><Scoreboard/></header>
     <div class="yard">
       <section class="panel" aria-label="The pen">
         <Pen key={game.round.puzzle.number}/>
+        <Nightfall/>
         <Controls/>
       </section>
       <Suspects key={game.round.puzzle.number}/>

@@ -1,8 +1,20 @@
-// Puts the evidence in terms of the body: which part it was that cleared a suspect.
+// Puts the evidence in terms of the body: which parts show, and which one clears a suspect.
 import ./anatomy { Part }
 import ./animal
 import ./grid { Cell }
 import ./puzzle { Puzzle }
+
+// The parts of the culprit of which anything has been uncovered, in the order that they appeared.
+pub fn parts_showing(puzzle: Puzzle, off: Int) -> List<Part> {
+  var parts = List<Part>()
+  for cell in puzzle.cells_of(puzzle.lineup.culprit, off) {
+    if puzzle.culprit().chart.part_at(cell) is some(part) and not parts.has(part) {
+      parts.push(part)
+    }
+  }
+
+  parts
+}
 
 // The part that an innocent suspect has, or lacks, under the stitch that clears them.
 pub fn telltale(puzzle: Puzzle, suspect: Int) -> Part {

@@ -27,3 +27,11 @@ test "the stop is compared with the decisive stitch" {
   expect timing(puzzle, decisive) == "You stopped on the very stitch where the belly settled it."
   expect timing(puzzle, decisive + 9) == "You stopped 9 stitches after the belly had settled it."
 }
+
+test "a part is showing from its first uncovered cell" {
+  puzzle = wolves()
+  ear_tips = puzzle.lineup.matches_until(4)
+  expect parts_showing(puzzle, ear_tips) == []
+  expect parts_showing(puzzle, ear_tips + 1) == [:ears]
+  expect parts_showing(puzzle, 900) == [:ears, :face, :neck, :back, :tail, :belly, :legs]
+}

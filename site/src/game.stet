@@ -1,11 +1,17 @@
 // The round that's being played, and the clock that pulls its thread.
 import router
+import storage
 
 import ./clues
+import ./journal { Entry, Journal }
 import ./puzzle { Number, rounds_per_evening }
 import ./round { Round }
 
-pub var round = Round(puzzle.deal(linked_number() else fresh_number(0)))
+live saved = storage.slot("journal", Journal {})
+pub live history = @saved.value
+
+pub var round = Round(puzzle.deal(linked_number() else fresh_number(@history.entries.size)))
+pub live evening = @history.evening(@round.puzzle.number)
 
 // How many stitches' worth of thread has been wound, including part of the next.
 pub var wound = 0.0
@@ -17,8 +23,8 @@ pub var compared: Int? = none
 fn linked_number() -> Number? { Number.of(try (try router.query("suit")).to_int()) }
 
 fn fresh_number(rounds_played: Int) -> Number {
-  evening = Random.below(puzzle.number_limit / rounds_per_evening)
-  evening * rounds_per_evening + rounds_played % rounds_per_evening
+  draw = Random.below(puzzle.number_limit / rounds_per_evening)
+  draw * rounds_per_evening + rounds_played % rounds_per_evening
 }
 
 // The page's main button.
@@ -26,7 +32,7 @@ pub action advance() {
   skip if running
 
   match @round.phase {
-    :ready => @round.start()
+    :ready => start()
     :unraveling | :stopped => @round.stop()
     :named(_) => deal_next()
   }
@@ -35,8 +41,15 @@ pub action advance() {
   await sleep(400ms)
 }
 
+fn start() {
+  @round.start()
+
+  // Otherwise a reload would put a linked suit's stitches back on.
+  if linked_number() is not none { router.replace("/") }
+}
+
 fn deal_next() {
-  @round = Round(puzzle.deal(fresh_number(@round.puzzle.number + 1)))
+  @round = Round(puzzle.deal(fresh_number(@history.entries.size)))
   @wound = 0.0
   @compared = none
 }
@@ -44,7 +57,8 @@ fn deal_next() {
 // The first suspect to be chosen is the answer, and any later one is only compared.
 pub fn choose(suspect: Int) {
   is_culprit = suspect == @round.puzzle.lineup.culprit
-  if @round.name(suspect) {
+  if @round.name(suspect) and Entry.of(@round) is some(entry) {
+    @saved.change(it => it.add(entry))
     @compared = if is_culprit { clues.closest_rival(@round.puzzle) } else { suspect }
   } else if @round.verdict() is not none {
     @compared = if is_culprit { none } else { suspect }

@@ -1,10 +1,13 @@
 // One round: the thread is pulled, it's stopped, and a suspect is named.
+import json { Json }
+
 import ./puzzle { Puzzle }
 
 pub type Phase = ready | unraveling | stopped | named(Int)
 
 // A right answer is sure if no other suspect still matched, and otherwise lucky.
 pub type Verdict = sure | lucky | wrong
+pub Verdict is Json
 
 // The stitches that have come off are the first `off` of the puzzle's order. Only this file can
 // change a round, and nothing here changes its puzzle or lowers `off`.

@@ -1,0 +1,63 @@
+import test_tabs { BrowserTab, css, wait }
+
+import ./player { open_suit, pull_until, text }
+
+with test_tabs
+
+fn balls(tab: BrowserTab) -> List<Text> {
+  List.filled_by(5, i => tab.name_of(css(".scoreboard li:nth-child({i + 1})")))
+}
+
+test "five answers make an evening, and the next starts from nothing" {
+  set_time_limit(120s)
+  tab = open_suit(5)
+  for (number, answer) in [(5, "Fox"), (6, "Camel"), (7, "Bear"), (8, "Goat"), (9, "Bull")] {
+    expect text(tab, "#nightfall, #best") == ""
+    tab.visit("/?suit={number}")
+    expect pull_until(tab, 1) == 7
+    tab.click(answer)
+  }
+
+  expect balls(tab) == ["lucky", "wrong", "lucky", "wrong", "lucky"]
+  expect text(tab, "#score, #nightfall") == "This evening 2,679 | Your best evening 2,679"
+  tab.click("Next suit")
+  expect text(tab, "#score, #best, #nightfall") == "This evening 0 | Best 2,679"
+}
+
+test "a reload keeps the evening, and deals another suit" {
+  tab = open_suit(7)
+  off = pull_until(tab, 1)
+  expect tab.address() == "/"
+  tab.click("Bear")
+  tab.reload()
+  expect text(tab, "#score, #message h2") == "This evening {900 - off} | That is not a sheep."
+}
+
+test "a suit that's played again doesn't count" {
+  tab = open_suit(7)
+  _ = pull_until(tab, 1)
+  tab.click("Stag")
+  tab.visit("/?suit=7")
+  expect tab.is_visible("You’ve met this one before.")
+  _ = pull_until(tab, 1)
+  tab.click("Bear")
+  expect text(tab, "#score") == "This evening 0" and balls(tab)[..2] == ["wrong", "unanswered"]
+}
+
+test "two tabs that play at once both add to the evening" {
+  (first, second) = (open_suit(5), open_suit(7))
+  first.click("Pull the thread")
+  second.click("Pull the thread")
+  wait(500ms)
+  second.click("Stag")
+  first.click("Fox")
+  expect balls(first)[..3] == ["wrong", "lucky", "unanswered"] and balls(second) == balls(first)
+}
+
+test "a damaged journal doesn't stop the game" {
+  tab = open_suit(7)
+  tab.store(:local, "journal", `{"entries": [{"points": -1}]}`)
+  off = pull_until(tab, 1)
+  tab.click("Bear")
+  expect text(tab, "#score") == "This evening {900 - off}"
+}
