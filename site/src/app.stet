@@ -1,5 +1,8 @@
+import widgets/dialog
+
 import ./controls { Controls }
 import ./game
+import ./notebook { Notebook }
 import ./pen { Pen }
 import ./scoreboard { Nightfall, Scoreboard }
 import ./suspects { Suspects }
@@ -19,5 +22,7 @@ view Page() {
     if game.round.verdict() is not none {
       <Timeline puzzle={game.round.puzzle} off={game.round.off}/>
     }
+    <Notebook entries={game.history.entries}/>
+    <dialog.ConfirmDialog/>
   </main>
 }

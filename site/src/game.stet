@@ -1,6 +1,7 @@
 // The round that's being played, and the clock that pulls its thread.
 import router
 import storage
+import widgets/dialog
 
 import ./clues
 import ./journal { Entry, Journal }
@@ -80,5 +81,19 @@ task unravel {
     last_frame = now
     @wound += seconds * stitches_per_second(@round.off)
     @round.pull(@wound.to_int_clamped(@round.off, @round.puzzle.order.size) - @round.off)
+  }
+}
+
+pub action ask_to_forget() {
+  skip if running
+
+  detail = "Your scores and your map will be erased."
+  if await dialog.confirm(
+    "Forget your answers?",
+    detail: detail,
+    accept: "Forget",
+    is_destructive: true,
+  ) {
+    @saved.set(Journal {})
   }
 }

@@ -2,8 +2,10 @@
 //
 // 5, from the hat: Wolf, Long-eared Wolf, Goat, Portly Goat, *Fox, Portly Fox
 // 7, from the tail: *Bear, Cat-tailed Bear, Stag, Cat-tailed Stag, Camel, Fox-tailed Camel
+import json
 import test_tabs { BrowserTab, TestColor, css, open_tab, wait }
 
+import ./journal { Entry, Journal }
 import ./paint { Frame }
 
 pub fn open_suit(number: Int) -> BrowserTab {
@@ -34,3 +36,16 @@ pub fn cell_color(tab: BrowserTab, canvas: Str, frame: Frame, x: Int, y: Int) ->
 }
 
 pub const ink = TestColor { r: 30, g: 20, b: 40, a: 255 }
+
+pub fn open_after_four_answers() -> BrowserTab {
+  entries: List<Entry> = [
+    Entry { number: 1, verdict: :sure, points: 300, lag: 20, showing: [:ears, :face] },
+    Entry { number: 2, verdict: :sure, points: 400, lag: 90, showing: [:ears, :face] },
+    Entry { number: 3, verdict: :wrong, points: 0, lag: -400, showing: [:horns, :ears] },
+    Entry { number: 4, verdict: :lucky, points: 800, lag: -50, showing: [:tail] },
+  ]
+
+  tab = open_suit(7)
+  tab.store(:local, "journal", json.encode(Journal { entries }))
+  tab
+}

@@ -1,0 +1,85 @@
+// What all the answers so far say about the player.
+import fields
+import extra/data_table
+import widgets/tabs
+
+import ./anatomy { Part }
+import ./body_map { BodyMap }
+import ./game
+import ./habits { Lens, Tally }
+import ./journal { Entry }
+
+pub view Notebook(entries: [Entry]) {
+  var lens = Lens.showing
+
+  <section class="panel padded" aria-labelledby="notebook-title">
+    <h2 id="notebook-title">"The scraps you rely on"</h2>
+    <p id="reliance" class="muted">{habits.reliance(entries)}</p>
+    <div class="spread">
+      <BodyMap entries={entries} lens={@lens}/>
+      <div>
+        <tabs.Tabs
+          id="lens"
+          aria-label="Rounds to count"
+          items={Lens.all}
+          selected={@lens}
+          on.select={@lens = value}
+        >
+          view label(choice) { {choice.label} }
+        </tabs.Tabs>
+        <tabs.Panel id="lens">
+          <p class="note">
+            "Your answers {@lens.meaning}. A right one is lucky if another suspect still matched."
+          </p>
+          <PartTable entries={entries} lens={@lens}/>
+        </tabs.Panel>
+      </div>
+    </div>
+    if habits.usual_lag(entries) is some(lag) { <Totals tally={Tally.of(entries)} lag={lag}/> }
+  </section>
+}
+
+data Row { part: Text, sure: Int, lucky: Int, wrong: Int, right: Int? }
+Row is fields.Fields
+
+fn Row.of(part: Part, tally: Tally) -> Row {
+  Tally { sure, lucky, wrong } = tally
+  Row { part: part.label, sure, lucky, wrong, right: tally.percent_right() }
+}
+
+view PartTable(entries: [Entry], lens: Lens) {
+  live rows = Part.all.map(part => Row.of(part, Tally.of_part(entries, part, lens)))
+  live columns = [
+    data_table.column("part", "Part"),
+    data_table.column("sure", "Sure", numeric: true),
+    data_table.column("lucky", "Lucky", numeric: true),
+    data_table.column("wrong", "Wrong", numeric: true),
+    data_table.column("right", "Right", numeric: true),
+  ]
+  live table = data_table.table(@rows, row => row.part, @columns)
+
+  <data_table.Table table={@table} label="Answers by part of the body" cards={false}>
+    view cell(row, field) {
+      if field != "right" {
+        "{@table.cell_text(row, field)}"
+      } else if row.right is some(percent) {
+        "{percent}%"
+      } else {
+        "–"
+      }
+    }
+  </data_table.Table>
+}
+
+view Totals(tally: Tally, lag: Int) {
+  gap = lag.abs().with_noun("stitch", "stitches")
+
+  <footer>
+    <p id="totals">
+      "In all: {tally.sure} sure, {tally.lucky} lucky and {tally.wrong} wrong. You typically stop "
+      if lag < 0 { "{gap} before" } else if lag > 0 { "{gap} after" } else { "just as" }
+      " the evidence becomes decisive."
+    </p>
+    <button class="ghost small" on.click={game.ask_to_forget()}>"Forget my answers"</button>
+  </footer>
+}
