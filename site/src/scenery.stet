@@ -5,7 +5,7 @@ import random
 
 import ./paint { Context, Frame }
 
-pub const frame = Frame { left: -8, top: -3, width: 100, height: 76, scale: 16 }
+pub const frame = Frame { left: -8, top: -3, width: 100, height: 76, scale: 12 }
 
 pub fn draw(canvas: HTMLCanvasElement) {
   context = frame.begin(canvas) else return

@@ -2,7 +2,7 @@
 import browser
 
 import ./game
-import ./paint { Frame }
+import ./paint { Context, Frame }
 
 const frame = Frame { left: -1, top: -1, width: 86, height: 70, scale: 4 }
 
@@ -53,23 +53,32 @@ view Card(suspect: Int) {
 }
 
 view Portrait(suspect: Int) {
-  var canvas: HTMLCanvasElement? = none
-  var body = game.round.puzzle.cells_of(suspect, game.round.puzzle.order.size)
+  var context: Context? = none
+  var marked = 0
 
-  task repaint {
-    run while @canvas is not none
+  fn draw(canvas: HTMLCanvasElement) {
+    fresh = frame.begin(canvas) else return
+    paint.stitches(fresh, game.round.puzzle.order, "#fffaf0")
+    paint.cells(fresh, game.round.puzzle.cells_of(suspect, game.round.puzzle.order.size), paint.ink)
+
+    // From here on paint can only darken, so the patch grows without covering the silhouette.
+    fresh.global_composite_operation = :darken
+    @context = fresh
+  }
+
+  task mark_uncovered {
     restart on game.round.off
 
-    context = frame.begin(@canvas) else return
-    paint.stitches(context, game.round.puzzle.order[..game.round.off], "#f7b46e")
-    paint.stitches(context, game.round.puzzle.order[game.round.off..], "#fffaf0")
-    paint.cells(context, @body, paint.ink)
+    if @context is some(context) {
+      paint.stitches(context, game.round.puzzle.order[@marked..game.round.off], "#f7b46e")
+      @marked = game.round.off
+    }
   }
 
   <canvas
     id="portrait-{suspect}"
     width={frame.pixel_width()}
     height={frame.pixel_height()}
-    on.mount={@canvas = element}
+    on.mount={draw(element)}
   ></canvas>
 }

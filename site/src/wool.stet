@@ -38,7 +38,7 @@ fn yarn_of(stitch: Stitch) -> Yarn {
 pub type Wool { yarns: Map<Stitch, Yarn>, tiles: List<OffscreenCanvas> }
 
 const tile_cells = 3.0
-const tile_pixels = 48
+const tile_pixels = 36
 
 pub fn Wool.new(edge: Edge) -> Wool {
   Wool {
