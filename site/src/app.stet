@@ -2,6 +2,7 @@ import widgets/dialog
 
 import ./controls { Controls }
 import ./game
+import ./keys
 import ./notebook { Notebook }
 import ./pen { Pen }
 import ./scoreboard { Nightfall, Scoreboard }
@@ -9,7 +10,7 @@ import ./suspects { Suspects }
 import ./timeline { Timeline }
 
 view Page() {
-  <main class="dark">
+  <main class="dark" on.keydown={keys.press(event)}>
     <header><h1>"Something in Sheep’s Clothing"</h1><Scoreboard/></header>
     <div class="yard">
       <section class="panel" aria-label="The pen">
@@ -19,10 +20,13 @@ view Page() {
       </section>
       <Suspects key={game.round.puzzle.number}/>
     </div>
-    if game.round.verdict() is not none {
-      <Timeline puzzle={game.round.puzzle} off={game.round.off}/>
-    }
-    <Notebook entries={game.history.entries}/>
+    // Down here, the space bar presses whichever control has the focus.
+    <div class="stack" on.keydown={if event.key == " " { event.stop_propagation() }}>
+      if game.round.verdict() is not none {
+        <Timeline puzzle={game.round.puzzle} off={game.round.off}/>
+      }
+      <Notebook entries={game.history.entries}/>
+    </div>
     <dialog.ConfirmDialog/>
   </main>
 }

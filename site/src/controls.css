@@ -10,7 +10,14 @@ em { color: var(--tone); }
 #stake { text-align: center; font-size: 0.8rem; }
 #stake strong { display: block; color: var(--tone); font: 700 2.4rem/1 var(--font-heading); font-variant-numeric: lining-nums tabular-nums; }
 
-button { height: 3.4rem; font-size: 1.05rem; font-weight: 700; touch-action: manipulation; }
+button { flex-direction: column; gap: 0; height: 3.6rem; background: var(--primary); font-size: 1.05rem; font-weight: 700; touch-action: manipulation; }
+button:hover { background: #ffd36b; }
+button[aria-disabled="true"] { border: 1.5px dashed var(--primary); background: none; color: var(--primary); opacity: 1; }
+small { color: inherit; font-size: 0.72rem; font-weight: 400; }
+
+@media (hover: none) {
+  small { display: none; }
+}
 
 @media (max-width: 68rem), (max-height: 42rem) {
   .controls { grid-template-columns: 5.4rem minmax(0, 1fr); }

@@ -29,10 +29,18 @@ pub view Controls() {
     <button
       id="advance"
       class="primary"
+      aria-label={button_label(game.round.phase)}
       aria-disabled={game.round.phase == :stopped}
       on.click={game.advance()}
     >
       {button_label(game.round.phase)}
+      <small aria-hidden="true">
+        if game.round.phase == :stopped {
+          "Keys 1 to {game.round.puzzle.suspects.size}"
+        } else {
+          "Space bar"
+        }
+      </small>
     </button>
   </div>
 }

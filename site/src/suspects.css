@@ -32,6 +32,8 @@ canvas { width: 100%; height: 100%; object-fit: contain; }
 .name { font: 700 1rem/1.1 var(--font-heading); padding-bottom: 0.15rem; }
 .crowded .name { display: grid; place-items: center; min-height: 2.4em; }
 
+kbd { position: absolute; top: 0.55rem; right: 0.55rem; border: 0; background: #1e142814; color: #5f556d; }
+
 .stamp { position: absolute; z-index: 1; top: -0.3rem; left: -0.2rem; padding: 0.1rem 0.5rem; border-radius: 5px; font-size: 0.8rem; font-weight: 700; rotate: -4deg; box-shadow: 0 1px 4px #0006; }
 .culprit { background: var(--sure); }
 .mistaken { background: var(--wrong); }
@@ -40,7 +42,7 @@ canvas { width: 100%; height: 100%; object-fit: contain; }
 @media (max-width: 52rem) {
   .suspects { contain: none; }
   header { order: 1; text-align: center; }
-  h2 { display: none; }
+  h2, kbd { display: none; }
   ul { grid-template: none / repeat(3, minmax(0, 1fr)); gap: 0.45rem; }
   canvas { height: auto; max-height: 9.5vh; }
   .name, .crowded .name { min-height: 0; font-size: 0.78rem; }

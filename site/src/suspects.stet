@@ -37,7 +37,9 @@ view Card(suspect: Int) {
     aria-label={@name}
     disabled={game.round.phase == :ready}
     on.click={game.choose(suspect)}
+    on.keydown.space={if game.round.can_name() { event.stop_propagation() }}
   >
+    <kbd>{suspect + 1}</kbd>
     <Portrait suspect={suspect}/>
     <span class="name">{@name}</span>
     if game.round.phase is :named(named) {

@@ -1,0 +1,24 @@
+// The whole game can be played with the space bar and the digits.
+import widgets/shortcuts { Command }
+
+import ./game
+
+type Move = advance | choose(Int)
+
+var listener = shortcuts.Listener()
+
+live commands = List.filled_by(game.round.puzzle.suspects.size, i => {
+  Command { id: Move.choose(i), label: "Pick suspect {i + 1}", keys: "{i + 1}" }
+}) + [Command { id: Move.advance, label: "Pull or stop the thread", keys: "space" }]
+
+pub fn press(event: KeyEvent) {
+  // A key that's held down would otherwise pull the thread and then spend the one stop.
+  if event.repeat and event.key is " " | "Enter" { return event.prevent_default() }
+  match @listener.press(event, @commands) {
+    some(:advance) => game.advance()
+    some(:choose(suspect)) => game.choose(suspect)
+    none => return
+  }
+
+  Window.scroll_into_view("stage")
+}

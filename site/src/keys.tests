@@ -1,0 +1,48 @@
+import test_tabs { wait }
+
+import ./player { open_after_four_answers, open_suit, pull_until, text }
+
+with test_tabs
+
+test "a round can be played by keys alone" {
+  tab = open_suit(5)
+  for (key, heading) in [
+    ("5", "That is not a sheep."),
+    ("space", "Stop as early as you dare."),
+    ("space", "So, who’s in there?"),
+    ("7", "So, who’s in there?"),
+    ("5", "Lucky! It was the Fox."),
+    ("space", "That is not a sheep."),
+  ] {
+    tab.press(key)
+    wait(500ms)
+    expect text(tab, "#message h2") == heading
+  }
+}
+
+test "a key that's held down doesn't spend the stop" {
+  key = each("space", "enter")
+  tab = open_suit(5)
+  tab.focus("Pull the thread")
+  tab.key_down(key)
+  wait(1s)
+  tab.key_repeat(key)
+  tab.key_up(key)
+  expect tab.is_visible("Stop the thread")
+}
+
+test "the space bar names the suspect that has the focus, and then deals the next suit" {
+  tab = open_suit(5)
+  _ = pull_until(tab, 1)
+  tab.press_in("Fox", "space")
+  expect text(tab, "#message h2") == "Lucky! It was the Fox."
+  tab.press("space")
+  expect text(tab, "#message h2") == "That is not a sheep."
+}
+
+test "the space bar still presses the notebook's buttons" {
+  tab = open_after_four_answers()
+  tab.press_in("Forget my answers", "space")
+  tab.click("Cancel")
+  expect text(tab, "#message h2") == "That is not a sheep."
+}
