@@ -1,4 +1,5 @@
 import widgets/dialog
+import widgets/toasts
 
 import ./controls { Controls }
 import ./game
@@ -26,6 +27,7 @@ view Page() {
         <Timeline puzzle={game.round.puzzle} off={game.round.off}/>
       }
       <Notebook entries={game.history.entries}/>
+      <toasts.ToastList/>
     </div>
     <dialog.ConfirmDialog/>
   </main>

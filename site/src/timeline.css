@@ -1,3 +1,4 @@
+header { display: flex; flex-wrap: wrap; justify-content: space-between; align-items: start; gap: 0.6rem; }
 .chart { --side: 11rem; position: relative; margin-top: 0.8rem; padding-block: 2rem; font-size: 0.9rem; }
 
 ul { margin: 0; padding: 0; list-style: none; }

@@ -1,13 +1,17 @@
 // After an answer, each suspect gets a strand that runs for as long as they matched.
 import ./clues
+import ./dare { Dare }
 import ./puzzle { Puzzle }
 
 pub view Timeline(puzzle: Puzzle, off: Int) {
   <section class="panel padded" aria-labelledby="timeline-title">
-    <h2 id="timeline-title">"When could you have known?"</h2>
-    <p class="muted">
-      "Each strand runs for as long as that suspect matched everything uncovered."
-    </p>
+    <header>
+      <div>
+        <h2 id="timeline-title">"When could you have known?"</h2>
+        <p class="muted">"Each strand runs for as long as that suspect still matched."</p>
+      </div>
+      <Dare number={puzzle.number}/>
+    </header>
     <div class="chart">
       <ul id="strands">
         for suspect in 0..puzzle.suspects.size {
