@@ -8,6 +8,8 @@
   --card: #2e2338;
   --popover: #2e2338;
   --muted: #3b2f47;
+  --secondary: #4a3c57;
+  --accent: #4a3c57;
   --border: #4a3c57;
   --foreground: #fbf2df;
   --muted-foreground: #c3b3c6;

@@ -34,6 +34,7 @@ test "a right answer is lucky while others still match, and they're pointed out"
   expect text(tab, "#message h2") == "Lucky! It was the Bear."
   expect text(tab, "#stake") == "+{900 - off} points"
   expect text(tab, "li:has(.rival) .name") == "Stag | Camel"
+  expect tab.has_text(css("#message"), "2 other suspects still matched.")
 }
 
 test "a wrong answer earns nothing, and can't be changed" {
@@ -78,4 +79,20 @@ test "when the wool runs out, the page still waits for an answer" {
 test "an address with a bad number deals a fresh suit" {
   tab = open_tab("/?suit={each("wolf", "-1", "1000000000")}")
   expect tab.is_visible("Pull the thread") and tab.is_visible("Wolf")
+}
+
+test "the page fits its window, and the main button needs no scrolling" {
+  (width, height) = each((360, 740), (900, 700), (1280, 800))
+  tab = open_suit(8)
+  tab.resize(width, height)
+  button = tab.bounding_box("Pull the thread")
+  expect button.y + button.height < F64(height)
+  _ = pull_until(tab, 1)
+  tab.click("Goat")
+  expect not tab.overflows_horizontally(css("html"))
+}
+
+test "clicking at random breaks nothing" {
+  set_time_limit(180s)
+  open_suit(8).run_random_steps(40)
 }

@@ -12,11 +12,11 @@ const frame = Frame { left: 0, top: 5, width: 84, height: 65, scale: 12 }
 // Where each part's label is pinned, in cells.
 table pin(part: Part) -> (Int, Int) {
   :horns => (71, 12)
-  :ears  => (41, 20)
+  :ears  => (42, 22)
   :face  => (75, 21)
   :neck  => (65, 43)
   :back  => (33, 32)
-  :belly => (37, 57)
+  :belly => (37, 60)
   :legs  => (63, 62)
   :tail  => (10, 49)
 }

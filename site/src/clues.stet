@@ -47,6 +47,13 @@ pub fn closest_rival(puzzle: Puzzle) -> Int {
   closest else panic("a lineup has several suspects")
 }
 
+// Says why a right answer was lucky.
+pub fn doubt(puzzle: Puzzle, off: Int) -> Text {
+  rivals = puzzle.lineup.rivals(off)
+  [only] = rivals else return "{rivals.size} other suspects still matched."
+  "The {puzzle.suspects[only].animal.name()} still matched."
+}
+
 // Compares the moment at which the thread was stopped with when the evidence became decisive.
 pub fn timing(puzzle: Puzzle, off: Int) -> Text {
   decisive = puzzle.lineup.decisive_at()

@@ -48,7 +48,10 @@ pub view Controls() {
 view Message() {
   if game.round.verdict() is some(verdict) {
     <h2><em>{headline(verdict)}</em> " It was the {game.round.puzzle.culprit().animal.name()}."</h2>
-    <p>{clues.timing(game.round.puzzle, game.round.off)}</p>
+    <p>
+      if verdict == :lucky { "{clues.doubt(game.round.puzzle, game.round.off)} " }
+      {clues.timing(game.round.puzzle, game.round.off)}
+    </p>
   } else if game.round.phase == :ready and game.history.has(game.round.puzzle.number) {
     <h2>"You’ve met this one before."</h2>
     <p>"Unravel it again if you like, but only your first answer counts."</p>

@@ -47,8 +47,14 @@ pub fn reliance(entries: [Entry]) -> Text {
 
   leaders = Part.all.filter(part => counts[Int(part)] == most).map(part => "the {part.name}")
   if leaders.size > 1 { return "So far you rely equally on {in_words(leaders)}." }
-  answers = Tally.of(entries).right().with_noun("right answer", "right answers")
-  "You rely most on {leaders[0]}, the last part to appear before {most} of your {answers}."
+  right = Tally.of(entries).right()
+  answers = if right == 1 {
+    "your one right answer"
+  } else {
+    "{most} of your {right} right answers"
+  }
+
+  "You rely most on {leaders[0]}, the last part to appear before {answers}."
 }
 
 fn in_words(items: [Text]) -> Text {

@@ -27,3 +27,7 @@ test "one very late stop doesn't move the usual one far" {
   expect usual_lag([800, -30, 10].map(lag => entry(:sure, [], lag: i16(lag)))) == 10
   expect usual_lag([800, -30, 10, 20].map(lag => entry(:sure, [], lag: i16(lag)))) == 15
 }
+
+test "a single right answer isn't put as one of one" {
+  expect reliance([entry(:sure, [:tail])]).ends_with("before your one right answer.")
+}

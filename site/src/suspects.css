@@ -26,11 +26,12 @@ button {
 button::after { content: ""; position: absolute; inset: 4px; border: 1.5px dashed #cbb796; border-radius: 9px; }
 button:enabled:hover { background: #ffe9b0; }
 button:focus-visible { outline: 3px solid white; outline-offset: 3px; }
-.waiting button { box-shadow: 0 0 0 3px var(--primary); }
+.waiting button { box-shadow: 0 0 0 2px var(--primary); }
+.compared::after { border: 2px solid var(--ink); }
 
 canvas { width: 100%; height: 100%; object-fit: contain; }
 .name { font: 700 1rem/1.1 var(--font-heading); padding-bottom: 0.15rem; }
-.crowded .name { display: grid; place-items: center; min-height: 2.4em; }
+.crowded .name { display: grid; place-items: center; min-height: 2.4em; font-size: 0.92rem; }
 
 kbd { position: absolute; top: 0.55rem; right: 0.55rem; border: 0; background: #1e142814; color: #5f556d; }
 
@@ -44,6 +45,8 @@ kbd { position: absolute; top: 0.55rem; right: 0.55rem; border: 0; background: #
   header { order: 1; text-align: center; }
   h2, kbd { display: none; }
   ul { grid-template: none / repeat(3, minmax(0, 1fr)); gap: 0.45rem; }
+  /* Each pair of lookalikes stays together, in a column. */
+  ul:not(.crowded) { grid-template-rows: 1fr 1fr; grid-auto-flow: column; }
   canvas { height: auto; max-height: 9.5vh; }
   .name, .crowded .name { min-height: 0; font-size: 0.78rem; }
 }

@@ -34,6 +34,7 @@ view Card(suspect: Int) {
 
   <button
     class="plain"
+    class.compared={game.compared == suspect}
     aria-label={@name}
     disabled={game.round.phase == :ready}
     on.click={game.choose(suspect)}

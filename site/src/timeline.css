@@ -1,5 +1,5 @@
 header { display: flex; flex-wrap: wrap; justify-content: space-between; align-items: start; gap: 0.6rem; }
-.chart { --side: 11rem; position: relative; margin-top: 0.8rem; padding-block: 2rem; font-size: 0.9rem; }
+.chart { --side: 13rem; position: relative; margin-top: 0.8rem; padding-block: 2rem; font-size: 0.9rem; }
 
 ul { margin: 0; padding: 0; list-style: none; }
 li { display: grid; grid-template-columns: var(--side) minmax(0, 1fr) var(--side); align-items: center; margin: 0; padding-block: 0.15rem; }
@@ -17,7 +17,7 @@ li { display: grid; grid-template-columns: var(--side) minmax(0, 1fr) var(--side
 #decisive-mark span { bottom: 0; }
 
 @media (max-width: 52rem) {
-  .chart { --side: 0rem; }
+  .chart { --side: 0rem; font-size: 0.8rem; }
   li { grid-template-columns: minmax(0, 1fr) auto; }
   .strand { grid-area: 2 / 1 / auto / -1; }
   .who, .fate { z-index: 1; justify-self: start; padding: 0; background: var(--card); }

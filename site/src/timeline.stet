@@ -44,7 +44,9 @@ view Strand(puzzle: Puzzle, suspect: Int, off: Int) {
         class.rival={off < cleared_at}
         style.width="{percent(puzzle, cleared_at)}%"
       ></span>
-      <span class="fate">"Wrong {clues.telltale(puzzle, suspect).name}, at {cleared_at}"</span>
+      <span class="fate">
+        "Cleared by the {clues.telltale(puzzle, suspect).name} at {cleared_at}"
+      </span>
     }
   </li>
 }

@@ -11,17 +11,17 @@ test "the timeline sets the stop against the stitch that cleared each suspect" {
   tab.click("Fox")
   expect tab.is_visible("When could you have known?")
   expect tab.texts(css("#strands li")) == [
-    "Wolf Wrong ears, at 46",
-    "Long-eared Wolf Wrong ears, at 14",
-    "Goat Wrong horns, at 36",
-    "Portly Goat Wrong horns, at 36",
+    "Wolf Cleared by the ears at 46",
+    "Long-eared Wolf Cleared by the ears at 14",
+    "Goat Cleared by the horns at 36",
+    "Portly Goat Cleared by the horns at 36",
     "Fox In the suit",
-    "Portly Fox Wrong belly, at 630",
+    "Portly Fox Cleared by the belly at 630",
   ]
   expect text(tab, "#strands li:has(.rival) .who") == "Portly Fox"
   expect text(tab, ".mark span") == "You stopped at stitch {off} | Decisive at stitch 630"
   expect text(tab, "#message p")
-    == "You stopped {630 - off} stitches before the belly would have settled it."
+    == "The Portly Fox still matched. You stopped {630 - off} stitches before the belly would have settled it."
 
   whole = tab.bounding_box(css(".strand.culprit"))
   expect (tab.bounding_box(css(".strand.rival")).width - 0.7 * whole.width).abs() < 1.0
