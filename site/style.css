@@ -27,7 +27,15 @@
 
 main { display: grid; gap: 1rem; max-width: 76rem; margin: 0 auto; padding: 0.9rem 1.25rem 3rem; }
 main > * { min-width: 0; }
-main > header { display: flex; flex-wrap: wrap; justify-content: space-between; align-items: center; gap: 0.3rem 1rem; }
+
+main > header {
+  display: flex;
+  flex-wrap: wrap;
+  justify-content: space-between;
+  align-items: center;
+  gap: 0.3rem 1rem;
+}
+
 h1, h2, p { margin: 0; }
 h1 { font-size: clamp(1.35rem, 3vw, 2rem); }
 h2 { font-size: 1.35rem; }

@@ -1,8 +1,31 @@
-.spread { display: grid; grid-template-columns: repeat(2, minmax(0, 1fr)); gap: 1rem 2rem; align-items: center; margin-top: 0.8rem; }
+.spread {
+  display: grid;
+  grid-template-columns: repeat(2, minmax(0, 1fr));
+  gap: 1rem 2rem;
+  align-items: center;
+  margin-top: 0.8rem;
+}
+
 .spread :global(tr) { --background: var(--card); --row-background: var(--card); }
 .spread :global(td) { height: auto; padding-block: 0.4rem; }
-.note { min-height: 2.6rem; margin-block: 0.7rem 0.3rem; color: var(--muted-foreground); font-size: 0.85rem; }
-footer { display: flex; flex-wrap: wrap; justify-content: space-between; align-items: center; gap: 0.5rem; margin-top: 1rem; padding-top: 1rem; border-top: 1.5px dashed var(--border); }
+
+.note {
+  min-height: 2.6rem;
+  margin-block: 0.7rem 0.3rem;
+  color: var(--muted-foreground);
+  font-size: 0.85rem;
+}
+
+footer {
+  display: flex;
+  flex-wrap: wrap;
+  justify-content: space-between;
+  align-items: center;
+  gap: 0.5rem;
+  margin-top: 1rem;
+  padding-top: 1rem;
+  border-top: 1.5px dashed var(--border);
+}
 
 @media (max-width: 52rem) {
   .spread { grid-template-columns: minmax(0, 1fr); }

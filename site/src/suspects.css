@@ -1,8 +1,23 @@
 /* Beside the pen, the lineup takes the pen's height and never adds to it. */
-.suspects { display: grid; grid-template-rows: auto minmax(0, 1fr); gap: 0.6rem; align-self: stretch; contain: size; }
+.suspects {
+  display: grid;
+  grid-template-rows: auto minmax(0, 1fr);
+  gap: 0.6rem;
+  align-self: stretch;
+  contain: size;
+}
+
 header p { font-size: 0.9rem; }
 
-ul { display: grid; grid-template: repeat(3, minmax(0, 1fr)) / repeat(2, minmax(0, 1fr)); gap: 0.6rem; margin: 0; padding: 0; list-style: none; }
+ul {
+  display: grid;
+  grid-template: repeat(3, minmax(0, 1fr)) / repeat(2, minmax(0, 1fr));
+  gap: 0.6rem;
+  margin: 0;
+  padding: 0;
+  list-style: none;
+}
+
 ul.crowded { grid-template-columns: repeat(3, minmax(0, 1fr)); }
 li { margin: 0; }
 
@@ -23,7 +38,14 @@ button {
   transition: background 0.15s, box-shadow 0.15s;
 }
 
-button::after { content: ""; position: absolute; inset: 4px; border: 1.5px dashed #cbb796; border-radius: 9px; }
+button::after {
+  content: "";
+  position: absolute;
+  inset: 4px;
+  border: 1.5px dashed #cbb796;
+  border-radius: 9px;
+}
+
 button:enabled:hover { background: #ffe9b0; }
 button:focus-visible { outline: 3px solid white; outline-offset: 3px; }
 .waiting button { box-shadow: 0 0 0 2px var(--primary); }
@@ -33,9 +55,28 @@ canvas { width: 100%; height: 100%; object-fit: contain; }
 .name { font: 700 1rem/1.1 var(--font-heading); padding-bottom: 0.15rem; }
 .crowded .name { display: grid; place-items: center; min-height: 2.4em; font-size: 0.92rem; }
 
-kbd { position: absolute; top: 0.55rem; right: 0.55rem; border: 0; background: #1e142814; color: #5f556d; }
+kbd {
+  position: absolute;
+  top: 0.55rem;
+  right: 0.55rem;
+  border: 0;
+  background: #1e142814;
+  color: #5f556d;
+}
 
-.stamp { position: absolute; z-index: 1; top: -0.3rem; left: -0.2rem; padding: 0.1rem 0.5rem; border-radius: 5px; font-size: 0.8rem; font-weight: 700; rotate: -4deg; box-shadow: 0 1px 4px #0006; }
+.stamp {
+  position: absolute;
+  z-index: 1;
+  top: -0.3rem;
+  left: -0.2rem;
+  padding: 0.1rem 0.5rem;
+  border-radius: 5px;
+  font-size: 0.8rem;
+  font-weight: 700;
+  rotate: -4deg;
+  box-shadow: 0 1px 4px #0006;
+}
+
 .culprit { background: var(--sure); }
 .mistaken { background: var(--wrong); }
 .rival { background: var(--lucky); }
