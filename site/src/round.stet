@@ -34,6 +34,7 @@ pub fn Round.pull(edit self, stitches: Size) {
   claim identical(@puzzle, old @puzzle) and @off >= old @off
   claim if old @phase == :unraveling {
     @off == min(old @off + stitches, @puzzle.order.size)
+      and @phase == if @off == @puzzle.order.size { :stopped } else { :unraveling }
   } else {
     identical(self, old self)
   }
