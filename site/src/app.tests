@@ -96,3 +96,13 @@ test "clicking at random breaks nothing" {
   set_time_limit(180s)
   open_suit(8).run_random_steps(40)
 }
+
+test "each new suit starts from its first stitch, and the lineup grows through the evening" {
+  tab = open_suit(5)
+  for suspects in [6, 6, 6, 9] {
+    expect tab.count(css(".name")) == suspects and pull_until(tab, 1) == 7
+    tab.press("1")
+    tab.click("Next suit")
+    wait(500ms)
+  }
+}

@@ -1,5 +1,7 @@
+import json
 import test_tabs { BrowserTab, css, wait }
 
+import ./journal { Entry, Journal }
 import ./player { open_suit, pull_until, text }
 
 with test_tabs
@@ -60,4 +62,20 @@ test "a damaged journal doesn't stop the game" {
   off = pull_until(tab, 1)
   tab.click("Bear")
   expect text(tab, "#score") == "This evening {900 - off}"
+}
+
+test "an evening that falls short isn't called the best" {
+  tab = open_suit(7)
+  entries = List.filled_by(9, i => Entry {
+    number: 100 + i,
+    verdict: :sure,
+    points: 100,
+    lag: 0,
+    showing: [],
+  })
+
+  tab.store(:local, "journal", json.encode(Journal { entries }))
+  _ = pull_until(tab, 1)
+  tab.click("Stag")
+  expect text(tab, "#best, #nightfall") == "Best 500 | Evening over 400"
 }
