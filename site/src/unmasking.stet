@@ -38,8 +38,12 @@ pub fn draw_culprit(context: Context, culprit: Suspect) {
 // Marks where an innocent suspect differs from the culprit, and rings the stitch that cleared them.
 pub fn draw_comparison(context: Context, puzzle: Puzzle, suspect: Int) {
   differences = clues.differences(puzzle, suspect)
+
+  // The tint goes behind the culprit, which would otherwise be hard to recognize.
+  context.global_composite_operation = :destination_over
   paint.cells(context, differences, "#ffffff99")
-  paint.outline(context, differences, 0.22, "white")
+  context.global_composite_operation = :source_over
+  paint.outline(context, differences, 0.16, "white")
   (x, y) = puzzle.order[puzzle.lineup.matches_until(suspect)].middle()
   for (color, width) in [(paint.ink, 1.2), ("#7fd6b0", 0.7)] {
     context.stroke_style = color
