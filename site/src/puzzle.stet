@@ -26,8 +26,26 @@ pub type Puzzle {
   pub readonly lineup: Lineup,
 }
   claim @lineup.silhouettes.size == @suspects.size and @lineup.stitches == @order.size
+  // Every stitch of the suit comes off, row by row from the puzzle's own edge.
+  claim is_permutation(@order, suit.stitches) and suit.goes_row_by_row(@order, @edge)
+  // Each suspect is judged by its own animal's shape, in the order in which that's uncovered.
+  claim every suspect in @suspects { suspect.chart == suspect.animal.chart() }
+  claim every s in 0..@suspects.size {
+    every i in 0..@order.size {
+      @lineup.silhouettes[s][i] == @suspects[s].chart.scrap_under(@order[i])
+    }
+  }
 
 pub fn deal(number: Number) -> Puzzle {
+  claim result.number == number
+  claim match number % rounds_per_evening {
+    0 => result.edge == :hat
+    1 => result.edge == :socks
+    2 => result.edge == :tail
+    3 => result.edge == :nose
+    else => true
+  }
+
   var rng = random.new(number)
   place = number % rounds_per_evening
 
@@ -51,6 +69,13 @@ fn family(species: Species, size: Int, edit rng: Rng) -> List<Animal> {
 
 // Gives none if the culprit has a double.
 pub fn Puzzle.of(number: Number, animals: [Animal], culprit: Int, edge: Edge) -> Puzzle? {
+  claim if result is some(puzzle) {
+    puzzle.number == number
+      and puzzle.edge == edge
+      and puzzle.lineup.culprit == culprit
+      and puzzle.suspects.map(suspect => suspect.animal) == animals
+  }
+
   order = suit.unraveling_order(suit.stitches, edge)
   suspects = animals.map(animal => Suspect { animal, chart: animal.chart() })
   silhouettes = suspects.map(suspect => order.map(stitch => suspect.chart.scrap_under(stitch)))

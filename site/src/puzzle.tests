@@ -22,3 +22,16 @@ test "a number always deals the same puzzle" {
 test "the culprit may stand anywhere in the lineup" {
   expect Set.of(List.filled_by(24, i => deal(5 * i).lineup.culprit)).size == 6
 }
+
+test "a dealt suit's thread starts at its own edge, and turns at the end of each row" {
+  (number, first, last) = each(
+    (5, (29, 0), (7, 33)),
+    (6, (29, 33), (30, 0)),
+    (7, (0, 16), (40, 17)),
+    (8, (40, 13), (0, 24)),
+  )
+  puzzle = deal(number)
+  ends = [puzzle.order[0], puzzle.order[899]].map(stitch => (stitch.column, stitch.row))
+  expect ends == [first, last]
+  expect puzzle.order == suit.unraveling_order(suit.stitches, puzzle.edge)
+}

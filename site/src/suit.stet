@@ -62,9 +62,23 @@ fn Edge.place_in_row(self, stitch: Stitch) -> Int {
   if @row_of(stitch) % 2 == 0 { place } else { -place }
 }
 
+// Whether the thread never goes back to a row that's nearer to its edge. This doesn't go by
+// `row_of`, so that a slip there can't be in the rule too.
+pub spec fn goes_row_by_row(order: [Stitch], edge: Edge) -> Bool {
+  every i in 1..order.size {
+    match edge {
+      :hat => order[i - 1].row <= order[i].row
+      :socks => order[i - 1].row >= order[i].row
+      :tail => order[i - 1].column <= order[i].column
+      :nose => order[i - 1].column >= order[i].column
+    }
+  }
+}
+
 pub fn unraveling_order(knitted: [Stitch], edge: Edge) -> List<Stitch> {
   claim is_permutation(result, knitted)
   claim every i in 1..result.size { edge.row_of(result[i - 1]) <= edge.row_of(result[i]) }
+  claim goes_row_by_row(result, edge)
 
   knitted.sorted_by(stitch => (edge.row_of(stitch), edge.place_in_row(stitch)))
 }
