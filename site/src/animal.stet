@@ -91,6 +91,12 @@ pub fn Animal.chart(self) -> Chart {
 
 pub fn Chart.part_at(self, cell: Cell) -> Part? { @cells[cell.y * grid.width + cell.x] }
 
+pub spec fn Chart.filling(self, cell: Cell) -> Part? {
+  try @cells.get(cell.y * grid.width + cell.x)
+}
+
+pub spec fn Chart.fills(self, cell: Cell) -> Bool { @filling(cell) is not none }
+
 pub fn Chart.cells_of(self, part: Part) -> List<Cell> {
   var found = List<Cell>()
   for i, filling in @cells {
@@ -102,20 +108,67 @@ pub fn Chart.cells_of(self, part: Part) -> List<Cell> {
 
 // A scrap has a bit for each cell under its stitch. It doesn't say which part fills the cell, since
 // a silhouette doesn't show that.
+pub spec fn scrap_fills(stitch: Stitch, scrap: Scrap, cell: Cell) -> Bool {
+  match (cell.x - stitch.column * grid.stitch_size, cell.y - stitch.row * grid.stitch_size) {
+    (0, 0) => scrap & 1 != 0
+    (1, 0) => scrap & 2 != 0
+    (0, 1) => scrap & 4 != 0
+    (1, 1) => scrap & 8 != 0
+    else => false
+  }
+}
+
+// Whether a scrap holds just what could be seen of this animal under a stitch.
+pub spec fn Chart.has_scrap(self, stitch: Stitch, scrap: Scrap) -> Bool {
+  scrap < 16 and stitch.cells() returns _ and every cell: Cell {
+    scrap_fills(stitch, scrap, cell) == (stitch.covers(cell) and @fills(cell))
+  }
+}
+
 pub fn Chart.scrap_under(self, stitch: Stitch) -> Scrap {
+  claim @has_scrap(stitch, result)
+
   var scrap: Scrap = 0
   for bit, cell in stitch.cells() {
+    invariant scrap >> bit == 0
+    invariant every done in 0..bit { ((scrap >> done) & 1 == 1) == @fills(stitch.cells()[done]) }
+
     if @part_at(cell) is not none { scrap |= 1 << bit }
   }
 
+  prove (scrap & 1 != 0) == @fills(stitch.cells()[0])
+  prove (scrap & 2 != 0) == @fills(stitch.cells()[1])
+  prove (scrap & 4 != 0) == @fills(stitch.cells()[2])
+  prove (scrap & 8 != 0) == @fills(stitch.cells()[3])
   scrap
 }
 
 pub fn filled_cells(stitch: Stitch, scrap: Scrap) -> List<Cell> {
+  claim every cell: Cell { result.has(cell) == scrap_fills(stitch, scrap, cell) }
+
   var found = List<Cell>()
   for bit, cell in stitch.cells() {
+    invariant every other: Cell {
+      found.has(other)
+        == (scrap_fills(stitch, scrap, other)
+          and other.x - 2 * stitch.column + 2 * (other.y - 2 * stitch.row) < bit)
+    }
+
     if (scrap >> bit) & 1 == 1 { found.push(cell) }
   }
 
   found
+}
+
+// Two scraps can't differ without a cell that shows it.
+pub proof fn scraps_differ_visibly(stitch: Stitch, a: Scrap, b: Scrap) {
+  require a < 16 and b < 16 and a != b
+  require stitch.cells() returns _
+  claim any cell: Cell { scrap_fills(stitch, a, cell) != scrap_fills(stitch, b, cell) }
+
+  cells = stitch.cells()
+  prove scrap_fills(stitch, a, cells[0]) != scrap_fills(stitch, b, cells[0])
+    or scrap_fills(stitch, a, cells[1]) != scrap_fills(stitch, b, cells[1])
+    or scrap_fills(stitch, a, cells[2]) != scrap_fills(stitch, b, cells[2])
+    or scrap_fills(stitch, a, cells[3]) != scrap_fills(stitch, b, cells[3])
 }

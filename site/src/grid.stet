@@ -10,7 +10,14 @@ pub const stitch_size = 2
 pub data Cell { x: Int, y: Int }
 pub data Stitch { column: Int, row: Int }
 
+pub spec fn Stitch.covers(self, cell: Cell) -> Bool {
+  0 <= cell.x - @column * stitch_size < stitch_size
+    and 0 <= cell.y - @row * stitch_size < stitch_size
+}
+
 pub fn Stitch.cells(self) -> List<Cell> {
+  claim every cell: Cell { result.has(cell) == @covers(cell) }
+
   (x, y) = (@column * stitch_size, @row * stitch_size)
   [Cell { x, y }, Cell { x: x + 1, y }, Cell { x, y: y + 1 }, Cell { x: x + 1, y: y + 1 }]
 }

@@ -32,7 +32,7 @@ pub type Puzzle {
   claim every suspect in @suspects { suspect.chart == suspect.animal.chart() }
   claim every s in 0..@suspects.size {
     every i in 0..@order.size {
-      @lineup.silhouettes[s][i] == @suspects[s].chart.scrap_under(@order[i])
+      @suspects[s].chart.has_scrap(@order[i], @lineup.silhouettes[s][i])
     }
   }
 
@@ -84,13 +84,59 @@ pub fn Puzzle.of(number: Number, animals: [Animal], culprit: Int, edge: Edge) ->
 
 pub fn Puzzle.culprit(self) -> read Suspect { @suspects[@lineup.culprit] }
 
+// Whether a cell is bare when `off` stitches have come off.
+pub spec fn Puzzle.uncovers(self, off: Int, cell: Cell) -> Bool {
+  any i in 0..@order.size { i < off and @order[i].covers(cell) }
+}
+
 // The cells that a suspect fills under the first `off` stitches. The pen and the portraits are both
 // drawn from this, so what's shown is what's judged.
 pub fn Puzzle.cells_of(self, suspect: Int, off: Int) -> List<Cell> {
+  require 0 <= suspect < @suspects.size and 0 <= off <= @order.size
+  claim every cell: Cell {
+    result.has(cell) == (@uncovers(off, cell) and @suspects[suspect].chart.fills(cell))
+  }
+
   var cells = List<Cell>()
   for i in 0..off {
+    invariant every cell: Cell {
+      cells.has(cell) == (@uncovers(i, cell) and @suspects[suspect].chart.fills(cell))
+    }
+
     cells.append(animal.filled_cells(@order[i], @lineup.silhouettes[suspect][i]))
+    prove @suspects[suspect].chart.has_scrap(@order[i], @lineup.silhouettes[suspect][i])
+    prove every cell: Cell {
+      @uncovers(i + 1, cell) == (@uncovers(i, cell) or @order[i].covers(cell))
+    }
   }
 
   cells
+}
+
+// Nobody is cleared by something that's still under the wool, or kept in spite of something bare.
+pub proof fn matches_by_sight(puzzle: Puzzle, suspect: Int, off: Int) {
+  require 0 <= suspect < puzzle.suspects.size and 0 <= off <= puzzle.order.size
+  claim puzzle.lineup.matches(suspect, off) == every cell: Cell {
+    if puzzle.uncovers(off, cell) {
+      puzzle.suspects[suspect].chart.fills(cell) == puzzle.culprit().chart.fills(cell)
+    }
+  }
+
+  theirs = puzzle.lineup.silhouettes[suspect]
+  hidden = puzzle.lineup.silhouettes[puzzle.lineup.culprit]
+  prove every i in 0..off {
+    puzzle.suspects[suspect].chart.has_scrap(puzzle.order[i], theirs[i])
+      and puzzle.culprit().chart.has_scrap(puzzle.order[i], hidden[i])
+  }
+
+  prove every i in 0..off {
+    if theirs[i] != hidden[i] {
+      any cell: Cell {
+        puzzle.order[i].covers(cell)
+          and puzzle.suspects[suspect].chart.fills(cell) != puzzle.culprit().chart.fills(cell)
+      }
+    }
+  } by {
+    animal.scraps_differ_visibly(puzzle.order[i], theirs[i], hidden[i])
+  }
 }
