@@ -2,7 +2,9 @@
 import browser
 
 import ./game
-import ./paint
+import ./grid { Cell }
+import ./paint { Context }
+import ./round { Round }
 import ./scenery { frame }
 import ./unmasking
 import ./wool { Wool }
@@ -23,25 +25,33 @@ pub view Pen() {
   </div>
 }
 
+// Nothing is drawn under a stitch that's still on, so nothing can show through the knitting.
+fn draw_suit(context: Context, wool: Wool, round: Round, wound: F64) {
+  // What's shown is what's judged.
+  claim paint.cells called and Wool.draw called
+  claim before Wool.draw(_, _, stitches) { stitches == round.puzzle.order[round.off..] }
+  claim before paint.cells(_, inked, _) {
+    every cell: Cell { inked.has(cell) == round.shows(cell) }
+  }
+
+  intact = round.puzzle.order[round.off..]
+  wool.draw(context, intact)
+  wool.draw_thread(context, intact.first(), wound)
+
+  // The silhouette goes on last, so that neither the eye nor the thread can hide any evidence.
+  paint.cells(context, round.puzzle.cells_of(round.puzzle.lineup.culprit, round.off), paint.ink)
+}
+
 view Suit() {
   var canvas: HTMLCanvasElement? = none
   var wool: Wool? = none
 
-  // Nothing is drawn under a stitch that's still on, so nothing can show through the knitting.
   task repaint {
     run while @wool is not none
     restart on game.wound
 
     context = frame.begin(@canvas) else return
-    if @wool is some(wool) {
-      intact = game.round.puzzle.order[game.round.off..]
-      wool.draw(context, intact)
-      wool.draw_thread(context, intact.first(), game.wound)
-    }
-
-    // The silhouette goes on last, so that neither the eye nor the thread can hide any evidence.
-    showing = game.round.puzzle.cells_of(game.round.puzzle.lineup.culprit, game.round.off)
-    paint.cells(context, showing, paint.ink)
+    if @wool is some(wool) { draw_suit(context, wool, game.round, game.wound) }
   }
 
   <canvas

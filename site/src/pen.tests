@@ -1,8 +1,11 @@
-import test_tabs { BrowserTab, TestColor, role, wait }
+import test_tabs { BrowserTab, TestColor, css, role, wait }
 
 import ./animal { Animal }
 import ./grid { Cell }
-import ./player { cell_color, ink, open_suit, pull_until, text }
+import ./player {
+  cell_color, cells_colored, ink, open_suit, pull_exactly, pull_until, sample, text,
+}
+import ./puzzle { deal }
 
 with test_tabs
 
@@ -44,4 +47,38 @@ test "after an answer, the pen marks the stop and the stitch that clears a chose
   expect cell_color(tab, "#unmasked", frame, 55, 5) == TestColor { r: 242, g: 191, b: 75, a: 255 }
   tab.click("Fox")
   expect text(tab, "#legend li") == "Where you stopped"
+}
+
+// Each stop is past the decisive stitch, so no other suspect would pass for the culprit. It's also
+// in the middle of the body, so one stitch more or less would show.
+test "the pen's ink is the culprit's, and ends at the very stitch that the thread has reached" {
+  set_time_limit(120s)
+  (number, off, culprit) = each(
+    (7, 155, Animal { species: :bear }),
+    (8, 380, Animal { species: :goat, borrowed: :round_belly }),
+  )
+
+  // Pixels are slow to read, so this takes every cell near the thread, and a sample of the rest.
+  cells = deal(number).order.flat_map(stitch => stitch.cells())
+  bare = sample(cells[..4 * (off - 25)]) + cells[4 * (off - 25)..4 * off]
+  covered = sample(cells[4 * (off + 5)..]) + cells[4 * off..4 * (off + 5)]
+  chart = culprit.chart()
+  tab = open_suit(number)
+  pull_exactly(tab, off)
+  expect cells_colored(tab, "#stage", frame, bare + covered, ink)
+    == bare.filter(cell => chart.part_at(cell) is not none)
+}
+
+test "nothing gives the culprit away until a suspect is named" {
+  giveaways = css("#unmasked, #legend, #strands, .stamp, .compared")
+  tab = open_suit(7)
+  expect tab.count(giveaways) == 0
+  _ = pull_until(tab, 1)
+  expect tab.count(giveaways) == 0
+  tab.click("Stop the thread")
+  expect tab.count(giveaways) == 0
+  tab.click("Bear")
+
+  // There's one of each, except that all six suspects are stamped.
+  expect tab.count(giveaways) == 10
 }

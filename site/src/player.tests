@@ -1,10 +1,13 @@
 // Steps that the page tests share. They use these puzzles, in which the culprit has a star.
 //
 // 5, from the hat: Wolf, Long-eared Wolf, Goat, Portly Goat, *Fox, Portly Fox
+// 6, from the socks: *Bull, One-horned Bull, Unicorn, Long-eared Unicorn, Camel, Goat-horned Camel
 // 7, from the tail: *Bear, Cat-tailed Bear, Stag, Cat-tailed Stag, Camel, Fox-tailed Camel
+// 8, from the nose: three camels, three bears, Goat, *Portly Goat, Curly-tailed Goat
 import json
 import test_tabs { BrowserTab, TestColor, css, open_tab, wait }
 
+import ./grid { Cell }
 import ./journal { Entry, Journal }
 import ./paint { Frame }
 
@@ -28,12 +31,48 @@ pub fn pull_until(tab: BrowserTab, stitches: Int) -> Int {
   stitches_off(tab)
 }
 
-pub fn cell_color(tab: BrowserTab, canvas: Str, frame: Frame, x: Int, y: Int) -> TestColor {
-  box = tab.bounding_box(css(canvas))
-  across = (F64(x - frame.left) + 0.5) / F64(frame.width)
-  down = (F64(y - frame.top) + 0.5) / F64(frame.height)
-  tab.color_at(css(canvas), across * box.width, down * box.height)
+// Leaves the thread running, with exactly this many stitches off. A slow frame can take up to six,
+// so the last few come at the full frame rate.
+pub fn pull_exactly(tab: BrowserTab, stitches: Int) {
+  tab.click("Pull the thread")
+  while stitches_off(tab) < stitches - 5 { wait(100ms) }
+
+  tab.set_frame_rate(60)
+  while stitches_off(tab) < stitches { wait(16ms) }
+
+  expect stitches_off(tab) == stitches
 }
+
+pub fn cell_color(tab: BrowserTab, canvas: Str, frame: Frame, x: Int, y: Int) -> TestColor {
+  cell_colors(tab, canvas, frame, [Cell { x, y }])[0]
+}
+
+pub fn cell_colors(tab: BrowserTab, canvas: Str, frame: Frame, cells: [Cell]) -> List<TestColor> {
+  box = tab.bounding_box(css(canvas))
+  cells.map(cell => {
+    across = (F64(cell.x - frame.left) + 0.5) / F64(frame.width)
+    down = (F64(cell.y - frame.top) + 0.5) / F64(frame.height)
+    tab.color_at(css(canvas), across * box.width, down * box.height)
+  })
+}
+
+// Those of the cells that a canvas shows in this color.
+pub fn cells_colored(
+  tab: BrowserTab,
+  canvas: Str,
+  frame: Frame,
+  cells: [Cell],
+  color: TestColor,
+) -> List<Cell> {
+  var found = List<Cell>()
+  for i, seen in cell_colors(tab, canvas, frame, cells) {
+    if seen == color { found.push(cells[i]) }
+  }
+
+  found
+}
+
+pub fn sample(cells: [Cell]) -> List<Cell> { cells.chunks(29).map(chunk => chunk[0]) }
 
 pub const ink = TestColor { r: 30, g: 20, b: 40, a: 255 }
 

@@ -1,6 +1,7 @@
 // One round: the thread is pulled, it's stopped, and a suspect is named.
 import json { Json }
 
+import ./grid { Cell }
 import ./puzzle { Puzzle }
 
 pub type Phase = ready | unraveling | stopped | named(Int)
@@ -21,6 +22,11 @@ pub fn Round.new(take puzzle: Puzzle) -> Round {
 }
 
 pub fn Round.intact(self) -> Int { @puzzle.order.size - @off }
+
+// Whether a cell is in the hidden silhouette, and has been uncovered.
+pub spec fn Round.shows(self, cell: Cell) -> Bool {
+  @puzzle.uncovers(@off, cell) and @puzzle.suspects[@puzzle.lineup.culprit].chart.fills(cell)
+}
 
 pub fn Round.start(edit self) {
   claim identical(self, Round { ..old self, phase: @phase })
