@@ -55,7 +55,7 @@ test "the pen's ink is the culprit's, and ends at the very stitch that the threa
   set_time_limit(120s)
   (number, off, culprit) = each(
     (7, 155, Animal { species: :bear }),
-    (8, 380, Animal { species: :goat, borrowed: :round_belly }),
+    (38, 107, Animal { species: :fox, borrowed: :open_jaws }),
   )
 
   // Pixels are slow to read, so this takes every cell near the thread, and a sample of the rest.

@@ -4,6 +4,7 @@
 // 6, from the socks: *Bull, One-horned Bull, Unicorn, Long-eared Unicorn, Camel, Goat-horned Camel
 // 7, from the tail: *Bear, Cat-tailed Bear, Stag, Cat-tailed Stag, Camel, Fox-tailed Camel
 // 8, from the nose: three camels, three bears, Goat, *Portly Goat, Curly-tailed Goat
+// 38, from the nose: nine suspects, with the *Wolf-jawed Fox
 import json
 import test_tabs { BrowserTab, TestColor, css, open_tab, wait }
 
@@ -34,7 +35,7 @@ pub fn pull_until(tab: BrowserTab, stitches: Int) -> Int {
 // Leaves the thread running, with exactly this many stitches off. A slow frame can take up to six,
 // so the last few come at the full frame rate.
 pub fn pull_exactly(tab: BrowserTab, stitches: Int) {
-  tab.click("Pull the thread")
+  _ = pull_until(tab, stitches - 30)
   while stitches_off(tab) < stitches - 5 { wait(100ms) }
 
   tab.set_frame_rate(60)
