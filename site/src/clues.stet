@@ -4,10 +4,26 @@ import ./animal
 import ./grid { Cell }
 import ./puzzle { Puzzle }
 
+// Whether anything of this part of the culprit has been uncovered.
+pub spec fn is_showing(puzzle: Puzzle, off: Int, part: Part) -> Bool {
+  any cell: Cell {
+    puzzle.uncovers(off, cell)
+      and puzzle.suspects[puzzle.lineup.culprit].chart.filling(cell) == some(part)
+  }
+}
+
 // The parts of the culprit of which anything has been uncovered, in the order that they appeared.
 pub fn parts_showing(puzzle: Puzzle, off: Int) -> List<Part> {
+  claim every part: Part { result.has(part) == is_showing(puzzle, off, part) }
+
   var parts = List<Part>()
-  for cell in puzzle.cells_of(puzzle.lineup.culprit, off) {
+  cells = puzzle.cells_of(puzzle.lineup.culprit, off)
+  for at, cell in cells {
+    invariant every part: Part {
+      parts.has(part)
+        == any seen in cells[..at] { puzzle.culprit().chart.filling(seen) == some(part) }
+    }
+
     if puzzle.culprit().chart.part_at(cell) is some(part) and not parts.has(part) {
       parts.push(part)
     }

@@ -20,6 +20,21 @@ pub Entry is Json
 
 // Gives none until a suspect has been named.
 pub fn Entry.of(round: Round) -> Entry? {
+  claim result?.verdict == round.verdict()
+  claim if result is some(entry) {
+    entry.number == round.puzzle.number
+      and entry.points == round.points()
+      and round.off == round.puzzle.lineup.decisive_at() + entry.lag
+      and every part: Part {
+        entry.showing.has(part) == clues.is_showing(round.puzzle, round.off, part)
+      }
+  }
+
+  // The notebook never has a lucky answer that came after the evidence, or a sure one before it.
+  claim if result is some(entry) and entry.verdict != :wrong {
+    (entry.verdict == :lucky) == (entry.lag < 0)
+  }
+
   Entry {
     number: round.puzzle.number,
     verdict: try round.verdict(),
