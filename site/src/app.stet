@@ -24,7 +24,7 @@ view Page() {
     // Down here, the space bar presses whichever control has the focus.
     <div class="stack" on.keydown={if event.key == " " { event.stop_propagation() }}>
       if game.round.verdict() is not none {
-        <Timeline puzzle={game.round.puzzle} off={game.round.off}/>
+        <Timeline round={game.round}/>
       }
       <Notebook entries={game.history.entries}/>
       <toasts.ToastList/>

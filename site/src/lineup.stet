@@ -84,6 +84,14 @@ pub fn Lineup.matches_until(self, suspect: Int) -> Int {
   shared_scraps(@silhouettes[suspect], @silhouettes[@culprit])
 }
 
+// Whether a suspect is innocent, but still matches when `off` stitches have come off.
+pub fn Lineup.is_rival(self, suspect: Int, off: Int) -> Bool {
+  require @has(suspect) and 0 <= off <= @stitches
+  claim result == (suspect != @culprit and @matches(suspect, off))
+
+  suspect != @culprit and off <= @matches_until(suspect)
+}
+
 // The innocent suspects who still match when `off` stitches have come off.
 pub fn Lineup.rivals(self, off: Int) -> List<Int> {
   require 0 <= off <= @stitches
@@ -94,7 +102,7 @@ pub fn Lineup.rivals(self, off: Int) -> List<Int> {
 
   var found = List<Int>()
   for suspect in 0..@silhouettes.size {
-    if suspect != @culprit and off <= @matches_until(suspect) { found.push(suspect) }
+    if @is_rival(suspect, off) { found.push(suspect) }
   }
 
   found

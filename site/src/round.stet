@@ -10,6 +10,9 @@ pub type Phase = ready | unraveling | stopped | named(Int)
 pub type Verdict = sure | lucky | wrong
 pub Verdict is Json
 
+// What a suspect's portrait can be stamped with once the round has been answered.
+pub type Stamp = culprit | mistaken | rival
+
 // The stitches that have come off are the first `off` of the puzzle's order. Only this file can
 // change a round, and nothing here changes its puzzle or lowers `off`.
 pub type Round { pub readonly puzzle: Puzzle, pub readonly off: Int, pub readonly phase: Phase }
@@ -88,6 +91,33 @@ pub fn Round.points(self) -> Int {
     == if @phase == :named(@puzzle.lineup.culprit) { @puzzle.order.size - @off } else { 0 }
 
   if @verdict() is some(:sure | :lucky) { @intact() } else { 0 }
+}
+
+// Whether an innocent suspect matches everything that has been uncovered.
+pub fn Round.is_rival(self, suspect: Int) -> Bool {
+  claim result == (suspect != @puzzle.lineup.culprit and @puzzle.lineup.matches(suspect, @off))
+
+  @puzzle.lineup.is_rival(suspect, @off)
+}
+
+pub fn Round.stamp(self, suspect: Int) -> Stamp? {
+  spec is_over = @phase is :named(_)
+  spec is_innocent = suspect != @puzzle.lineup.culprit
+  claim (result == some(:culprit)) == (is_over and not is_innocent)
+  claim (result == some(:mistaken)) == (is_innocent and @phase == :named(suspect))
+  claim (result == some(:rival))
+    == (is_over
+      and is_innocent
+      and @phase != :named(suspect)
+      and @puzzle.lineup.matches(suspect, @off))
+
+  // No stamp contradicts an answer that was called sure.
+  claim if @verdict() == some(:sure) and is_innocent { result is none }
+
+  :named(named) = @phase else return none
+  if suspect == @puzzle.lineup.culprit { return :culprit }
+  if suspect == named { return :mistaken }
+  if @is_rival(suspect) { :rival } else { none }
 }
 
 // These are the ways in which a player could be cheated.

@@ -3,8 +3,15 @@ import browser
 
 import ./game
 import ./paint { Context, Frame }
+import ./round { Stamp }
 
 const frame = Frame { left: -1, top: -1, width: 86, height: 70, scale: 4 }
+
+table stamp_label(stamp: Stamp) -> Str {
+  :culprit  => "In the suit"
+  :mistaken => "Your answer"
+  :rival    => "Still matched"
+}
 
 pub view Suspects() {
   <section class="suspects" aria-labelledby="suspects-title">
@@ -43,14 +50,8 @@ view Card(suspect: Int) {
     <kbd>{suspect + 1}</kbd>
     <Portrait suspect={suspect}/>
     <span class="name">{@name}</span>
-    if game.round.phase is :named(named) {
-      if suspect == game.round.puzzle.lineup.culprit {
-        <span class="stamp culprit">"In the suit"</span>
-      } else if suspect == named {
-        <span class="stamp mistaken">"Your answer"</span>
-      } else if game.round.puzzle.lineup.rivals(game.round.off).has(suspect) {
-        <span class="stamp rival">"Still matched"</span>
-      }
+    if game.round.stamp(suspect) is some(stamp) {
+      <span class="stamp {stamp.name}">{stamp_label(stamp)}</span>
     }
   </button>
 }

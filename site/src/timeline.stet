@@ -2,8 +2,12 @@
 import ./clues
 import ./dare { Dare }
 import ./puzzle { Puzzle }
+import ./round { Round }
 
-pub view Timeline(puzzle: Puzzle, off: Int) {
+pub view Timeline(round: Round) {
+  puzzle = round.puzzle
+  off = round.off
+
   <section class="panel padded" aria-labelledby="timeline-title">
     <header>
       <div>
@@ -15,7 +19,7 @@ pub view Timeline(puzzle: Puzzle, off: Int) {
     <div class="chart">
       <ul id="strands">
         for suspect in 0..puzzle.suspects.size {
-          <Strand puzzle={puzzle} suspect={suspect} off={off}/>
+          <Strand round={round} suspect={suspect}/>
         }
       </ul>
       <div class="marks">
@@ -31,7 +35,9 @@ pub view Timeline(puzzle: Puzzle, off: Int) {
 
 fn percent(puzzle: Puzzle, stitches: Int) -> F64 { 100.0 * F64(stitches) / F64(puzzle.order.size) }
 
-view Strand(puzzle: Puzzle, suspect: Int, off: Int) {
+view Strand(round: Round, suspect: Int) {
+  puzzle = round.puzzle
+
   <li>
     <span class="who">{puzzle.suspects[suspect].animal.name()}</span>
     if suspect == puzzle.lineup.culprit {
@@ -41,7 +47,7 @@ view Strand(puzzle: Puzzle, suspect: Int, off: Int) {
       cleared_at = puzzle.lineup.matches_until(suspect) + 1
       <span
         class="strand"
-        class.rival={off < cleared_at}
+        class.rival={round.is_rival(suspect)}
         style.width="{percent(puzzle, cleared_at)}%"
       ></span>
       <span class="fate">
