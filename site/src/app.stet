@@ -2,29 +2,34 @@ import widgets/dialog
 import widgets/toasts
 
 import ./controls { Controls }
+import ./current
 import ./game
 import ./keys
 import ./notebook { Notebook }
 import ./pen { Pen }
+import ./round { Round }
 import ./scoreboard { Nightfall, Scoreboard }
 import ./suspects { Suspects }
 import ./timeline { Timeline }
+
+// No handler can put the wool back by making a round of its own.
+claim never uses Round.new except [current.first_round, Round.play]
 
 view Page() {
   <main class="dark" on.keydown={keys.press(event)}>
     <header><h1>"Something in Sheep’s Clothing"</h1><Scoreboard/></header>
     <div class="yard">
       <section class="panel" aria-label="The pen">
-        <Pen key={game.round.puzzle.number}/>
+        <Pen key={current.round.puzzle.number}/>
         <Nightfall/>
         <Controls/>
       </section>
-      <Suspects key={game.round.puzzle.number}/>
+      <Suspects key={current.round.puzzle.number}/>
     </div>
     // Down here, the space bar presses whichever control has the focus.
     <div class="stack" on.keydown={if event.key == " " { event.stop_propagation() }}>
-      if game.round.verdict() is not none {
-        <Timeline round={game.round}/>
+      if current.round.verdict() is not none {
+        <Timeline round={current.round}/>
       }
       <Notebook entries={game.history.entries}/>
       <toasts.ToastList/>

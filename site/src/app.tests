@@ -1,6 +1,6 @@
 import test_tabs { css, open_tab, wait }
 
-import ./player { open_suit, pull_until, stitches_off, text }
+import ./player { open_after_four_answers, open_suit, pull_until, stitches_off, text }
 
 with test_tabs
 
@@ -105,4 +105,16 @@ test "each new suit starts from its first stitch, and the lineup grows through t
     tab.click("Next suit")
     wait(500ms)
   }
+}
+
+test "no other control puts wool back, or restarts a stopped thread" {
+  tab = open_after_four_answers()
+  off = pull_until(tab, 20)
+  tab.click("Stop the thread")
+  for key in ["space", "enter", "escape", "backspace", "ctrl+z", "0", "9"] { tab.press(key) }
+
+  for control in ["Last to appear", "Forget my answers", "Forget"] { tab.click(control) }
+
+  wait(1s)
+  expect stitches_off(tab) == off and tab.is_visible("So, who’s in there?")
 }

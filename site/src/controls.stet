@@ -1,5 +1,6 @@
 // The bar under the pen: what's at stake, what to do next, and the main button.
 import ./clues
+import ./current
 import ./game
 import ./round { Phase, Verdict }
 
@@ -17,26 +18,26 @@ table headline(verdict: Verdict) -> Str {
 }
 
 pub view Controls() {
-  <div class="controls {game.round.verdict()?.name else "open"}">
+  <div class="controls {current.round.verdict()?.name else "open"}">
     <p id="stake">
-      if game.round.verdict() is none {
-        <strong>{game.round.intact()}</strong> " stitches left"
+      if current.round.verdict() is none {
+        <strong>{current.round.intact()}</strong> " stitches left"
       } else {
-        <strong>"+{game.round.points()}"</strong> " points"
+        <strong>"+{current.round.points()}"</strong> " points"
       }
     </p>
     <div id="message" role="status"><Message/></div>
     <button
       id="advance"
       class="primary"
-      aria-label={button_label(game.round.phase)}
-      aria-disabled={game.round.phase == :stopped}
+      aria-label={button_label(current.round.phase)}
+      aria-disabled={current.round.phase == :stopped}
       on.click={game.advance()}
     >
-      {button_label(game.round.phase)}
+      {button_label(current.round.phase)}
       <small aria-hidden="true">
-        if game.round.phase == :stopped {
-          "Keys 1 to {game.round.puzzle.suspects.size}"
+        if current.round.phase == :stopped {
+          "Keys 1 to {current.round.puzzle.suspects.size}"
         } else {
           "Space bar"
         }
@@ -46,21 +47,23 @@ pub view Controls() {
 }
 
 view Message() {
-  if game.round.verdict() is some(verdict) {
-    <h2><em>{headline(verdict)}</em> " It was the {game.round.puzzle.culprit().animal.name()}."</h2>
+  if current.round.verdict() is some(verdict) {
+    <h2>
+      <em>{headline(verdict)}</em> " It was the {current.round.puzzle.culprit().animal.name()}."
+    </h2>
     <p>
-      if verdict == :lucky { "{clues.doubt(game.round.puzzle, game.round.off)} " }
-      {clues.timing(game.round.puzzle, game.round.off)}
+      if verdict == :lucky { "{clues.doubt(current.round.puzzle, current.round.off)} " }
+      {clues.timing(current.round.puzzle, current.round.off)}
     </p>
-  } else if game.round.phase == :ready and game.history.has(game.round.puzzle.number) {
+  } else if current.round.phase == :ready and game.history.has(current.round.puzzle.number) {
     <h2>"You’ve met this one before."</h2>
     <p>"Unravel it again if you like, but only your first answer counts."</p>
-  } else if game.round.phase == :ready {
+  } else if current.round.phase == :ready {
     <h2>"That is not a sheep."</h2>
     <p>
       "Unravel it, and name who’s inside. A right answer earns a point for each stitch left on."
     </p>
-  } else if game.round.phase == :unraveling {
+  } else if current.round.phase == :unraveling {
     <h2>"Stop as early as you dare."</h2>
     <p>"You only get one stop. After that, take as long as you like to choose."</p>
   } else {

@@ -1,24 +1,27 @@
-// The round that's being played, and the clock that pulls its thread.
+// What the player's buttons do, and the clock that pulls the thread.
 import router
 import storage
 import widgets/dialog
 
 import ./clues
+import ./current
 import ./journal { Entry, Journal }
-import ./puzzle { Number, rounds_per_evening }
-import ./round { Round }
+import ./puzzle { Number, Puzzle, rounds_per_evening }
 
 live saved = storage.slot("journal", Journal {})
 pub live history = @saved.value
 
-pub var round = Round(puzzle.deal(linked_number() else fresh_number(@history.entries.size)))
-pub live evening = @history.evening(@round.puzzle.number)
+pub live evening = @history.evening(current.round.puzzle.number)
 
 // How many stitches' worth of thread has been wound, including part of the next.
 pub var wound = 0.0
 
 // After an answer, the pen shows where this innocent suspect differs from the culprit.
 pub var compared: Int? = none
+
+pub fn first_puzzle() -> Puzzle {
+  puzzle.deal(linked_number() else fresh_number(@history.entries.size))
+}
 
 // An address such as "?suit=5" deals that puzzle.
 fn linked_number() -> Number? { Number.of(try (try router.query("suit")).to_int()) }
@@ -32,9 +35,9 @@ fn fresh_number(rounds_played: Int) -> Number {
 pub action advance() {
   skip if running
 
-  match @round.phase {
+  match current.round.phase {
     :ready => start()
-    :unraveling | :stopped => @round.stop()
+    :unraveling | :stopped => current.play(:stop)
     :named(_) => deal_next()
   }
 
@@ -43,25 +46,27 @@ pub action advance() {
 }
 
 fn start() {
-  @round.start()
+  current.play(:start)
 
   // Otherwise a reload would put a linked suit's stitches back on.
   if linked_number() is not none { router.replace("/") }
 }
 
 fn deal_next() {
-  @round = Round(puzzle.deal(fresh_number(@history.entries.size)))
+  current.play(:deal(puzzle.deal(fresh_number(@history.entries.size))))
   @wound = 0.0
   @compared = none
 }
 
 // The first suspect to be chosen is the answer, and any later one is only compared.
 pub fn choose(suspect: Int) {
-  is_culprit = suspect == @round.puzzle.lineup.culprit
-  if @round.name(suspect) and Entry.of(@round) is some(entry) {
+  is_culprit = suspect == current.round.puzzle.lineup.culprit
+  was_open = current.round.can_name()
+  current.play(:name(suspect))
+  if was_open and Entry.of(current.round) is some(entry) {
     @saved.change(it => it.add(entry))
-    @compared = if is_culprit { clues.closest_rival(@round.puzzle) } else { suspect }
-  } else if @round.verdict() is not none {
+    @compared = if is_culprit { clues.closest_rival(current.round.puzzle) } else { suspect }
+  } else if current.round.verdict() is not none {
     @compared = if is_culprit { none } else { suspect }
   }
 }
@@ -70,7 +75,7 @@ pub fn choose(suspect: Int) {
 fn stitches_per_second(off: Int) -> F64 { 14.0 + F64(off) / 20.0 }
 
 task unravel {
-  run while @round.phase == :unraveling
+  run while current.round.phase == :unraveling
 
   var last_frame = await Window.next_frame()
   loop {
@@ -79,8 +84,9 @@ task unravel {
     // A hidden tab gets no frames, and coming back to it shouldn't cost any wool.
     seconds = min(now - last_frame, 100.0) / 1000.0
     last_frame = now
-    @wound += seconds * stitches_per_second(@round.off)
-    @round.pull(@wound.to_int_clamped(@round.off, @round.puzzle.order.size) - @round.off)
+    @wound += seconds * stitches_per_second(current.round.off)
+    due = @wound.to_int_clamped(current.round.off, current.round.puzzle.order.size)
+    current.play(:pull(due - current.round.off))
   }
 }
 

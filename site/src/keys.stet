@@ -1,13 +1,14 @@
 // The whole game can be played with the space bar and the digits.
 import widgets/shortcuts { Command }
 
+import ./current
 import ./game
 
 type Move = advance | choose(Int)
 
 var listener = shortcuts.Listener()
 
-live commands = List.filled_by(game.round.puzzle.suspects.size, i => {
+live commands = List.filled_by(current.round.puzzle.suspects.size, i => {
   Command { id: Move.choose(i), label: "Pick suspect {i + 1}", keys: "{i + 1}" }
 }) + [Command { id: Move.advance, label: "Pull or stop the thread", keys: "space" }]
 

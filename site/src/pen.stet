@@ -1,6 +1,7 @@
 // The pen: the suit, and as much of the silhouette as has been uncovered.
 import browser
 
+import ./current
 import ./game
 import ./grid { Cell }
 import ./paint { Context }
@@ -10,7 +11,7 @@ import ./unmasking
 import ./wool { Wool }
 
 pub view Pen() {
-  <div class="pen" class.over={game.round.verdict() is not none}>
+  <div class="pen" class.over={current.round.verdict() is not none}>
     <canvas
       width={frame.pixel_width()}
       height={frame.pixel_height()}
@@ -18,7 +19,7 @@ pub view Pen() {
       on.mount={scenery.draw(element)}
     ></canvas>
     <Suit/>
-    if game.round.verdict() is not none {
+    if current.round.verdict() is not none {
       <Unmasked/>
       <Legend/>
     }
@@ -51,7 +52,7 @@ view Suit() {
     restart on game.wound
 
     context = frame.begin(@canvas) else return
-    if @wool is some(wool) { draw_suit(context, wool, game.round, game.wound) }
+    if @wool is some(wool) { draw_suit(context, wool, current.round, game.wound) }
   }
 
   <canvas
@@ -62,7 +63,7 @@ view Suit() {
     aria-label="Something in a knitted sheep suit"
     on.mount={
       @canvas = element
-      @wool = Wool(game.round.puzzle.edge)
+      @wool = Wool(current.round.puzzle.edge)
     }
   ></canvas>
 }
@@ -75,11 +76,11 @@ view Unmasked() {
     restart on game.compared
 
     context = frame.begin(@canvas) else return
-    puzzle = game.round.puzzle
+    puzzle = current.round.puzzle
     unmasking.draw_culprit(context, puzzle.culprit())
     if game.compared is some(suspect) { unmasking.draw_comparison(context, puzzle, suspect) }
-    if game.round.off > 0 {
-      unmasking.draw_pin(context, puzzle.order[game.round.off - 1])
+    if current.round.off > 0 {
+      unmasking.draw_pin(context, puzzle.order[current.round.off - 1])
     }
   }
 
@@ -88,16 +89,18 @@ view Unmasked() {
     width={frame.pixel_width()}
     height={frame.pixel_height()}
     role="img"
-    aria-label="The {game.round.puzzle.culprit().animal.name()}, out of its suit"
+    aria-label="The {current.round.puzzle.culprit().animal.name()}, out of its suit"
     on.mount={@canvas = element}
   ></canvas>
 }
 
 view Legend() {
   <ul id="legend">
-    if game.round.off > 0 { <li class="pin">"Where you stopped"</li> }
+    if current.round.off > 0 { <li class="pin">"Where you stopped"</li> }
     if game.compared is some(suspect) {
-      <li class="patch">"Where the {game.round.puzzle.suspects[suspect].animal.name()} differs"</li>
+      <li class="patch">
+        "Where the {current.round.puzzle.suspects[suspect].animal.name()} differs"
+      </li>
       <li class="ring">"The first stitch to show it"</li>
     }
   </ul>

@@ -13,13 +13,27 @@ pub Verdict is Json
 // What a suspect's portrait can be stamped with once the round has been answered.
 pub type Stamp = culprit | mistaken | rival
 
-// The stitches that have come off are the first `off` of the puzzle's order. Only this file can
-// change a round, and nothing here changes its puzzle or lowers `off`.
+pub type Move = start | pull(Size) | stop | name(Int) | deal(Puzzle)
+
+// The stitches that have come off are the first `off` of the puzzle's order.
 pub type Round { pub readonly puzzle: Puzzle, pub readonly off: Int, pub readonly phase: Phase }
   claim 0 <= @off <= @puzzle.order.size
+  claim every method { may_follow(old self, self) }
+
+// Stitches never return, a stop is final, and so is an answer. The only way out of a round is to
+// answer it, and the next one then starts from its beginning.
+pub spec fn may_follow(earlier: Round, later: Round) -> Bool {
+  is_same_suit = identical(later.puzzle, earlier.puzzle)
+  match earlier.phase {
+    :ready => is_same_suit and later.off == earlier.off and later.phase is :ready | :unraveling
+    :unraveling => is_same_suit and later.off >= earlier.off and later.phase != :ready
+    :stopped => is_same_suit and later.off == earlier.off and later.phase is :stopped | :named(_)
+    :named(_) => identical(later, earlier) or (later.off == 0 and later.phase == :ready)
+  }
+}
 
 pub fn Round.new(take puzzle: Puzzle) -> Round {
-  claim result.off == 0 and result.phase == :ready
+  claim identical(result.puzzle, puzzle) and result.off == 0 and result.phase == :ready
 
   Round { puzzle, off: 0, phase: :ready }
 }
@@ -72,6 +86,21 @@ pub fn Round.name(edit self, suspect: Int) -> Bool {
   if not @can_name() or not @puzzle.lineup.has(suspect) { return false }
   @phase = :named(suspect)
   true
+}
+
+// A move that's out of turn does nothing.
+pub fn Round.play(edit self, take move: Move) {
+  claim if move is :deal(puzzle) and old @phase is :named(_) {
+    identical(@puzzle, puzzle) and @phase == :ready
+  }
+
+  match take move {
+    :start => @start()
+    :pull(stitches) => @pull(stitches)
+    :stop => @stop()
+    :name(suspect) => _ = @name(suspect)
+    :deal(puzzle) => if @phase is :named(_) { self = Round(puzzle) }
+  }
 }
 
 pub fn Round.verdict(self) -> Verdict? {

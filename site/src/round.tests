@@ -1,4 +1,5 @@
 import ./animal { Animal }
+import ./puzzle { deal }
 
 // A wolf is in the suit, and only its tail tells it from the second suspect.
 fn pulled(stitches: Size) -> Round {
@@ -39,4 +40,15 @@ test "a stopped thread stays stopped, and the first answer stands" {
   round.pull(5)
   expect round.name(1) and not round.name(0)
   expect round.off == 10 and round.verdict() == :wrong
+}
+
+test "a suit can't be dealt until the one in the pen has been answered" {
+  var round = pulled(204)
+  for move in [Move.deal(deal(7)), :stop, :deal(deal(7)), :name(0)] {
+    round.play(move)
+    expect (round.puzzle.number, round.off) == (0, 204)
+  }
+
+  round.play(:deal(deal(7)))
+  expect (round.puzzle.number, round.off) == (7, 0) and round.phase == :ready
 }

@@ -1,6 +1,7 @@
 // The evening so far: a ball of yarn for each suit, and the points.
 import icons { Icon }
 
+import ./current
 import ./game
 import ./journal
 import ./puzzle { rounds_per_evening }
@@ -31,7 +32,7 @@ pub view Scoreboard() {
 pub view Nightfall() {
   live score = journal.score(game.evening)
 
-  if game.evening.size == rounds_per_evening and game.round.verdict() is not none {
+  if game.evening.size == rounds_per_evening and current.round.verdict() is not none {
     <p id="nightfall" role="status">
       if game.history.best_evening() == @score { "Your best evening " } else { "Evening over " }
       <strong>{@score.with_commas()}</strong>

@@ -1,6 +1,7 @@
 // The suspects' portraits, which are also the buttons that name them.
 import browser
 
+import ./current
 import ./game
 import ./paint { Context, Frame }
 import ./round { Stamp }
@@ -18,9 +19,9 @@ pub view Suspects() {
     <header>
       <h2 id="suspects-title">"The suspects"</h2>
       <p class="muted">
-        if game.round.phase == :ready {
+        if current.round.phase == :ready {
           "Exactly one is in the suit. Note how they differ."
-        } else if game.round.phase is :named(_) {
+        } else if current.round.phase is :named(_) {
           "Pick anyone to see where they differ from the culprit."
         } else {
           "The orange patch is what you’ve uncovered."
@@ -28,29 +29,29 @@ pub view Suspects() {
       </p>
     </header>
     <ul
-      class.crowded={game.round.puzzle.suspects.size > 6}
-      class.waiting={game.round.phase == :stopped}
+      class.crowded={current.round.puzzle.suspects.size > 6}
+      class.waiting={current.round.phase == :stopped}
     >
-      for suspect in 0..game.round.puzzle.suspects.size { <li><Card suspect={suspect}/></li> }
+      for suspect in 0..current.round.puzzle.suspects.size { <li><Card suspect={suspect}/></li> }
     </ul>
   </section>
 }
 
 view Card(suspect: Int) {
-  live name = game.round.puzzle.suspects[suspect].animal.name()
+  live name = current.round.puzzle.suspects[suspect].animal.name()
 
   <button
     class="plain"
     class.compared={game.compared == suspect}
     aria-label={@name}
-    disabled={game.round.phase == :ready}
+    disabled={current.round.phase == :ready}
     on.click={game.choose(suspect)}
-    on.keydown.space={if game.round.can_name() { event.stop_propagation() }}
+    on.keydown.space={if current.round.can_name() { event.stop_propagation() }}
   >
     <kbd>{suspect + 1}</kbd>
     <Portrait suspect={suspect}/>
     <span class="name">{@name}</span>
-    if game.round.stamp(suspect) is some(stamp) {
+    if current.round.stamp(suspect) is some(stamp) {
       <span class="stamp {stamp.name}">{stamp_label(stamp)}</span>
     }
   </button>
@@ -62,8 +63,12 @@ view Portrait(suspect: Int) {
 
   fn draw(canvas: HTMLCanvasElement) {
     fresh = frame.begin(canvas) else return
-    paint.stitches(fresh, game.round.puzzle.order, "#fffaf0")
-    paint.cells(fresh, game.round.puzzle.cells_of(suspect, game.round.puzzle.order.size), paint.ink)
+    paint.stitches(fresh, current.round.puzzle.order, "#fffaf0")
+    paint.cells(
+      fresh,
+      current.round.puzzle.cells_of(suspect, current.round.puzzle.order.size),
+      paint.ink,
+    )
 
     // From here on paint can only darken, so the patch grows without covering the silhouette.
     fresh.global_composite_operation = :darken
@@ -71,11 +76,11 @@ view Portrait(suspect: Int) {
   }
 
   task mark_uncovered {
-    restart on game.round.off
+    restart on current.round.off
 
     if @context is some(context) {
-      paint.stitches(context, game.round.puzzle.order[@marked..game.round.off], "#f7b46e")
-      @marked = game.round.off
+      paint.stitches(context, current.round.puzzle.order[@marked..current.round.off], "#f7b46e")
+      @marked = current.round.off
     }
   }
 
