@@ -17,7 +17,7 @@ It's written in Stet, whose pages are experimental. It has only been tried in Ch
 
 A right answer earns a point for each of the 900 stitches that's still on, lucky or not. The page then shows the stitch that cleared each suspect, and sets your stop against the moment when the evidence became decisive. Below that, a map of the body shows which parts come before your right answers.
 
-Five suits make an evening. They unravel from the hat, the socks, the tail and the nose, so that no part always shows first. Answers are kept in your browser, and a reload drops an unanswered suit at no cost. "Dare a friend" copies a link to the suit that you've just played. Only your first answer to a suit counts.
+Five suits make an evening. They unravel from the hat, the socks, the tail and the nose, so that no part always shows first. Answers are kept in your browser, and a reload drops an unanswered suit at no cost. "Dare a friend" copies a link to the suit that you've just played. Only your first answer to a suit counts, and only if you've pulled its thread just once. So opening a link again gives you the wool back, but only for practice.
 
 ## The rules that it keeps
 

@@ -22,8 +22,10 @@ pub view Controls() {
     <p id="stake">
       if current.round.verdict() is none {
         <strong>{current.round.intact()}</strong> " stitches left"
-      } else {
+      } else if game.has_counted {
         <strong>"+{current.round.points()}"</strong> " points"
+      } else {
+        <strong>{current.round.points()}</strong> " not counted"
       }
     </p>
     <div id="message" role="status"><Message/></div>
@@ -55,9 +57,9 @@ view Message() {
       if verdict == :lucky { "{clues.doubt(current.round.puzzle, current.round.off)} " }
       {clues.timing(current.round.puzzle, current.round.off)}
     </p>
-  } else if current.round.phase == :ready and game.history.has(current.round.puzzle.number) {
+  } else if current.round.phase == :ready and game.history.has_met(current.round.puzzle.number) {
     <h2>"You’ve met this one before."</h2>
-    <p>"Unravel it again if you like, but only your first answer counts."</p>
+    <p>"Unravel it again if you like, but no more answers to it will count."</p>
   } else if current.round.phase == :ready {
     <h2>"That is not a sheep."</h2>
     <p>

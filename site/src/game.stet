@@ -10,7 +10,6 @@ import ./puzzle { Number, Puzzle, rounds_per_evening }
 
 live saved = storage.slot("journal", Journal {})
 pub live history = @saved.value
-
 pub live evening = @history.evening(current.round.puzzle.number)
 
 // How many stitches' worth of thread has been wound, including part of the next.
@@ -18,6 +17,9 @@ pub var wound = 0.0
 
 // After an answer, the pen shows where this innocent suspect differs from the culprit.
 pub var compared: Int? = none
+
+// Whether the latest answer went in the journal.
+pub var has_counted = false
 
 pub fn first_puzzle() -> Puzzle {
   puzzle.deal(linked_number() else fresh_number(@history.entries.size))
@@ -46,9 +48,11 @@ pub action advance() {
 }
 
 fn start() {
+  number = current.round.puzzle.number
+  @saved.change(it => it.note_pull(number))
   current.play(:start)
 
-  // Otherwise a reload would put a linked suit's stitches back on.
+  // Otherwise a reload would deal a linked suit again, when it can no longer count.
   if linked_number() is not none { router.replace("/") }
 }
 
@@ -64,7 +68,7 @@ pub fn choose(suspect: Int) {
   was_open = current.round.can_name()
   current.play(:name(suspect))
   if was_open and Entry.of(current.round) is some(entry) {
-    @saved.change(it => it.add(entry))
+    @has_counted = @saved.change(it => it.add(entry))
     @compared = if is_culprit { clues.closest_rival(current.round.puzzle) } else { suspect }
   } else if current.round.verdict() is not none {
     @compared = if is_culprit { none } else { suspect }

@@ -1,4 +1,4 @@
-// The rounds that have been answered, and the evenings that they add up to.
+// The rounds that have been started and answered, and the evenings that they add up to.
 import json { Json }
 
 import ./anatomy { Part }
@@ -44,17 +44,48 @@ pub fn Entry.of(round: Round) -> Entry? {
   }
 }
 
-pub data Journal { entries: List<Entry> = [] }
+pub data Journal {
+  entries: List<Entry> = [],
+  // This has a puzzle's number once for each round in which its thread has been pulled.
+  pulls: List<Int> = [],
+}
+
 pub Journal is Json
 
-pub fn Journal.has(self, number: Int) -> Bool { @entries.any(entry => entry.number == number) }
+fn Journal.has(self, number: Int) -> Bool { @entries.any(entry => entry.number == number) }
 
-// Only the first answer to a puzzle counts, since by the second the player knows who it is.
-pub fn Journal.add(edit self, entry: Entry) {
-  spec is_repeat = any earlier in old @entries { earlier.number == entry.number }
-  claim @entries == if is_repeat { old @entries } else { old @entries + [entry] }
+pub fn Journal.has_met(self, number: Int) -> Bool { @has(number) or @pulls.has(number) }
 
-  if not @has(entry.number) { @entries.push(entry) }
+// Only the first answer to a puzzle counts, since by the second the player knows who it is. Once
+// its thread has been pulled in two rounds, neither counts, since either may have been a peek.
+pub spec fn Journal.would_count(self, number: Int) -> Bool {
+  @pulls.count_of(number) <= 1 and every earlier in @entries { earlier.number != number }
+}
+
+pub fn Journal.note_pull(edit self, number: Int) {
+  claim @has_met(number)
+
+  // Putting the wool back never earns anything, and a player who isn't warned loses nothing.
+  claim @would_count(number) == not (old self).has_met(number)
+  claim identical(@entries, old @entries)
+  claim every other: Int {
+    other == number
+      or (@would_count(other) == (old self).would_count(other)
+        and @has_met(other) == (old self).has_met(other))
+  }
+
+  @pulls.push(number)
+}
+
+// Returns whether the answer counted.
+pub fn Journal.add(edit self, entry: Entry) -> ignorable Bool {
+  claim result == (old self).would_count(entry.number)
+  claim @entries == if result { old @entries + [entry] } else { old @entries }
+  claim @pulls == old @pulls
+
+  if @has(entry.number) or @pulls.count(pulled => pulled == entry.number) > 1 { return false }
+  @entries.push(entry)
+  true
 }
 
 // The answers so far in the evening that's under way while this puzzle is in the pen. A finished

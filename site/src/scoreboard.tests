@@ -79,3 +79,61 @@ test "an evening that falls short isn't called the best" {
   tab.click("Stag")
   expect text(tab, "#best, #nightfall") == "Best 500 | Evening over 400"
 }
+
+test "a suit that's dropped unanswered can't be scored by opening its link again" {
+  set_time_limit(120s)
+  tab = open_suit(7)
+  _ = pull_until(tab, 204)
+  tab.visit("/?suit=7")
+  warning = text(tab, "#message h2")
+  expect pull_until(tab, 1) == 7
+  tab.click("Bear")
+  expect text(tab, "#score, #totals") == "This evening 0" and balls(tab)[0] == "unanswered"
+  expect warning == "You’ve met this one before." and text(tab, "#stake") == "893 not counted"
+
+  tab.click("Next suit")
+  wait(500ms)
+  _ = pull_until(tab, 1)
+  tab.press("1")
+  expect balls(tab)[0] != "unanswered" and text(tab, "#stake").ends_with("points")
+}
+
+test "a second tab can't be used to look under the wool" {
+  (first, second) = (open_suit(7), open_suit(7))
+  _ = pull_until(first, 1)
+  first.click("Stop the thread")
+  expect second.is_visible("You’ve met this one before.")
+  _ = pull_until(second, 20)
+  for tab in each([first, second], [second, first]) {
+    tab.click("Bear")
+    expect text(tab, "#score") == "This evening 0" and text(tab, "#stake").ends_with("not counted")
+  }
+}
+
+test "a suit still counts if it was only looked at, or if another one was dropped" {
+  tab = open_suit(7)
+  tab.visit("/?suit=5")
+  _ = pull_until(tab, 1)
+  tab.visit("/?suit=7")
+  expect tab.is_visible("That is not a sheep.") and pull_until(tab, 1) == 7
+  tab.click("Bear")
+  expect text(tab, "#score, #stake") == "This evening 893 | +893 points"
+}
+
+test "a journal from before pulls were saved keeps its answers, and they can't be given again" {
+  tab = open_suit(7)
+  entry = `{"number": 7, "verdict": "sure", "points": 700, "lag": 62, "showing": ["tail"]}`
+  tab.store(:local, "journal", `{"entries": [` + entry + `]}`)
+  expect tab.is_visible("You’ve met this one before.")
+  _ = pull_until(tab, 1)
+  tab.click("Bear")
+  expect text(tab, "#score, #stake") == "This evening 700 | 893 not counted"
+}
+
+test "a round can be played when its pull can't be saved" {
+  tab = open_suit(7)
+  tab.set_storage_full(true)
+  expect pull_until(tab, 1) == 7
+  tab.click("Bear")
+  expect text(tab, "#stake, #message h2") == "+893 points | Lucky! It was the Bear."
+}
