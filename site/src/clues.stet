@@ -34,7 +34,14 @@ pub fn parts_showing(puzzle: Puzzle, off: Int) -> List<Part> {
 
 // The part that an innocent suspect has, or lacks, under the stitch that clears them.
 pub fn telltale(puzzle: Puzzle, suspect: Int) -> Part {
-  require suspect != puzzle.lineup.culprit
+  require puzzle.lineup.has(suspect) and suspect != puzzle.lineup.culprit
+  spec hidden = puzzle.suspects[puzzle.lineup.culprit].chart
+  spec theirs = puzzle.suspects[suspect].chart
+  claim any cell: Cell {
+    puzzle.order[puzzle.lineup.matches_until(suspect)].covers(cell)
+      and hidden.fills(cell) != theirs.fills(cell)
+      and (hidden.filling(cell) == some(result) or theirs.filling(cell) == some(result))
+  }
 
   for cell in puzzle.order[puzzle.lineup.matches_until(suspect)].cells() {
     match (puzzle.culprit().chart.part_at(cell), puzzle.suspects[suspect].chart.part_at(cell)) {
@@ -59,6 +66,11 @@ pub fn differences(puzzle: Puzzle, suspect: Int) -> List<Cell> {
 
 // The innocent suspect who's cleared last.
 pub fn closest_rival(puzzle: Puzzle) -> Int {
+  claim result != puzzle.lineup.culprit and puzzle.lineup.has(result)
+  claim every off in 0..=puzzle.order.size {
+    puzzle.lineup.matches(result, off) == puzzle.lineup.is_in_doubt(off)
+  }
+
   closest = puzzle.lineup.rivals(0).max_by(suspect => puzzle.lineup.matches_until(suspect))
   closest else panic("a lineup has several suspects")
 }

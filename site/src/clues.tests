@@ -1,4 +1,5 @@
 import ./animal { Animal }
+import ./puzzle { deal }
 
 // A plain wolf is in the suit. The others have more of something, or less.
 fn wolves() -> Puzzle {
@@ -34,4 +35,14 @@ test "a part is showing from its first uncovered cell" {
   expect parts_showing(puzzle, ear_tips) == []
   expect parts_showing(puzzle, ear_tips + 1) == [:ears]
   expect parts_showing(puzzle, 900) == [:ears, :face, :neck, :back, :tail, :belly, :legs]
+}
+
+test "a comparison marks what only the suspect has, and what only the culprit has" {
+  puzzle = deal(7)
+  cells = puzzle.order.flat_map(stitch => stitch.cells())
+  bear = Animal { species: :bear }.chart()
+  for i, suspect in puzzle.suspects {
+    expect differences(puzzle, i)
+      == cells.filter(cell => (bear.part_at(cell) is none) != (suspect.chart.part_at(cell) is none))
+  }
 }
