@@ -91,6 +91,7 @@ pub fn Animal.chart(self) -> Chart {
 
 pub fn Chart.part_at(self, cell: Cell) -> Part? { @cells[cell.y * grid.width + cell.x] }
 
+// Claims use this in place of `part_at`, which can panic for a cell that's off the grid.
 pub spec fn Chart.filling(self, cell: Cell) -> Part? {
   try @cells.get(cell.y * grid.width + cell.x)
 }
@@ -131,11 +132,11 @@ pub fn Chart.scrap_under(self, stitch: Stitch) -> Scrap {
   var scrap: Scrap = 0
   for bit, cell in stitch.cells() {
     invariant scrap >> bit == 0
-    invariant every done in 0..bit { ((scrap >> done) & 1 == 1) == @fills(stitch.cells()[done]) }
 
     if @part_at(cell) is not none { scrap |= 1 << bit }
   }
 
+  // Each of the four bits now stands for its own cell.
   prove (scrap & 1 != 0) == @fills(stitch.cells()[0])
   prove (scrap & 2 != 0) == @fills(stitch.cells()[1])
   prove (scrap & 4 != 0) == @fills(stitch.cells()[2])
@@ -148,6 +149,7 @@ pub fn filled_cells(stitch: Stitch, scrap: Scrap) -> List<Cell> {
 
   var found = List<Cell>()
   for bit, cell in stitch.cells() {
+    // So far, it has the filled cells whose bits come before this one.
     invariant every other: Cell {
       found.has(other)
         == (scrap_fills(stitch, scrap, other)

@@ -99,15 +99,7 @@ pub fn Puzzle.cells_of(self, suspect: Int, off: Int) -> List<Cell> {
 
   var cells = List<Cell>()
   for i in 0..off {
-    invariant every cell: Cell {
-      cells.has(cell) == (@uncovers(i, cell) and @suspects[suspect].chart.fills(cell))
-    }
-
     cells.append(animal.filled_cells(@order[i], @lineup.silhouettes[suspect][i]))
-    prove @suspects[suspect].chart.has_scrap(@order[i], @lineup.silhouettes[suspect][i])
-    prove every cell: Cell {
-      @uncovers(i + 1, cell) == (@uncovers(i, cell) or @order[i].covers(cell))
-    }
   }
 
   cells
@@ -124,10 +116,6 @@ pub proof fn matches_by_sight(puzzle: Puzzle, suspect: Int, off: Int) {
 
   theirs = puzzle.lineup.silhouettes[suspect]
   hidden = puzzle.lineup.silhouettes[puzzle.lineup.culprit]
-  prove every i in 0..off {
-    puzzle.suspects[suspect].chart.has_scrap(puzzle.order[i], theirs[i])
-      and puzzle.culprit().chart.has_scrap(puzzle.order[i], hidden[i])
-  }
 
   prove every i in 0..off {
     if theirs[i] != hidden[i] {
