@@ -21,23 +21,29 @@ Five suits make an evening. They unravel from the hat, the socks, the tail and t
 
 ## The rules that it keeps
 
-These are proved, for every lineup and round:
+Each rule in bold is proved, for every puzzle and round. The line under it says where the proof stops.
 
-- **Exactly one suspect matches the hidden silhouette.** A lineup in which the culprit has a double can't be made.
-- **Stitches come off in a fixed order, and never return.** The order that's worked out for a suit holds all of its stitches, row by row. No move in a round changes that order, or lowers the count of stitches that are off.
-- **A right answer is lucky if, and only if, another suspect still matched everything uncovered.** The decisive stitch is the first after which none does.
-- Someone who names the only suspect that fits is never called wrong or lucky.
-- A right answer earns the stitches that are left, so an earlier one earns more. A wrong one earns nothing.
-- A stopped thread stays stopped, and a round takes one answer. Adding a second answer for the same suit leaves the journal as it was.
+- **Exactly one suspect matches the hidden silhouette.** Each suspect is judged by its own animal's shape, and a lineup in which the culprit has a double can't be made.
+  - It's only tested that dealing succeeds, and that every animal fits inside the suit, and has a shape and a name of its own. A deal that did have a double would stop with an error.
+- **Stitches come off in a fixed order.** Every puzzle's order holds all of the suit's stitches, row by row from that puzzle's edge.
+  - That the thread turns at the end of each row is only tested.
+- **Stitches never return during a round.** No move changes the order, lowers the count of stitches that are off, restarts a stopped thread or changes an answer. Dealing does nothing until the round has been answered.
+  - The compiler lets the page's handlers change the round only by those moves, as long as nothing is added to the few lines of current.stet. Those lines are only tested.
+  - A round lasts only as long as its page. Opening a suit's link again starts another round, with all of the wool, which is why there's the next rule.
+- **An answer counts if, and only if, it's the first to its suit, and the journal has no second pull of that thread.** So if two tabs both pull a suit before either answers, neither counts.
+  - Saving each pull, and showing "not counted", are only tested. The rule goes by what this browser has saved, so it can't see a pull in another browser, one that couldn't be saved, or one from before "Forget my answers".
+- **A right answer is lucky if, and only if, another suspect still matched everything uncovered.** A suspect matches just when it fills the same uncovered squares as the culprit, and the decisive stitch is the first after which no other does. Someone who names the only suspect that fits is never called wrong or lucky.
+  - Matching is exact, so the evidence can be decisive on one square, before most people would notice it.
+- **A right answer earns the stitches that are left,** so an earlier one earns more. A wrong one earns nothing.
+  - The sums behind the evenings and the map are only tested.
+- **The pen is painted from what's judged:** the culprit's squares under the stitches that are off, and wool for just the rest.
+  - That's proved of what `draw_suit` hands to the painters. That it gets the current round, and the painting itself, are tested by reading back every square near the thread and a sample of the others. The portraits, their orange patch and the unmasked culprit are only tested, also by their pixels.
+- **What follows an answer goes by the very stitch where you stopped.** That covers who's stamped "Still matched", which strands are rivals, and the verdict, points, timing and parts that are recorded. The stitch and the part that clear each suspect are proved too.
+  - The order in which the parts appeared is only tested, at every stitch of four suits. That the page shows the stamps and strands is tested on both sides of two stitches that clear a suspect.
 
-Matching is exact, so the evidence can be decisive on one square of silhouette, before most people would notice it.
+The rest of what the page shows is only tested, as are its clock, buttons, keys, links and saving. The tests include double clicks, held keys, a hidden tab and two tabs at once.
 
-These are only tested:
-
-- Dealing succeeds. Every animal that can be dealt fits inside the suit, and has a silhouette and a name of its own.
-- A suspect's silhouette is its animal's shape, and the pen and the portraits draw it. The tests read back a sample of pixels.
-- Which parts were showing, which part cleared a suspect, and the sums behind the evenings and the map.
-- All that the page shows, and its clock, buttons, keys, links and saving, including double clicks, held keys, a hidden tab and two tabs at once.
+The proofs are about calls that finish. Indexes, arithmetic and `require` lines that aren't proved are checked as the page runs.
 
 ## The code
 
@@ -47,7 +53,7 @@ It's all in site/src.
 |-|-|
 | The rules | lineup, round, puzzle, clues, journal, habits |
 | The shapes | grid, suit, anatomy, animal |
-| The state | game, keys |
+| The state | current, game, keys |
 | Painting | paint, scenery, wool, unmasking |
 | The views | app, pen, controls, suspects, scoreboard, timeline, notebook, body_map, dare |
 
