@@ -47,6 +47,7 @@ test "a suit that's played again doesn't count" {
 }
 
 test "two tabs that play at once both add to the evening" {
+  set_time_limit(120s)
   (first, second) = (open_suit(5), open_suit(7))
   first.click("Pull the thread")
   second.click("Pull the thread")
@@ -99,6 +100,7 @@ test "a suit that's dropped unanswered can't be scored by opening its link again
 }
 
 test "a second tab can't be used to look under the wool" {
+  set_time_limit(120s)
   (first, second) = (open_suit(7), open_suit(7))
   _ = pull_until(first, 1)
   first.click("Stop the thread")
