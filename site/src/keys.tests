@@ -1,4 +1,4 @@
-import test_tabs { wait }
+import test_tabs { css, wait }
 
 import ./player { open_after_four_answers, open_suit, pull_until, text }
 
@@ -45,4 +45,13 @@ test "the space bar still presses the notebook's buttons" {
   tab.press_in("Forget my answers", "space")
   tab.click("Cancel")
   expect text(tab, "#message h2") == "That is not a sheep."
+}
+
+test "a narrow window still shows which digit names each suspect" {
+  tab = open_suit(7)
+  tab.resize(800, 900)
+  _ = pull_until(tab, 1)
+  tab.press("space")
+  expect text(tab, "#advance small") == "Keys 1 to 6"
+  expect tab.texts(css("li:has(#portrait-2) :is(kbd, .name)")) == ["3", "Stag"]
 }
