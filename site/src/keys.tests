@@ -1,6 +1,6 @@
 import test_tabs { css, wait }
 
-import ./player { open_after_four_answers, open_suit, pull_until, text }
+import ./player { open_after_four_answers, open_suit, pull_until, text, window_sizes }
 
 with test_tabs
 
@@ -54,4 +54,15 @@ test "a narrow window still shows which digit names each suspect" {
   tab.press("space")
   expect text(tab, "#advance small") == "Keys 1 to 6"
   expect tab.texts(css("li:has(#portrait-2) :is(kbd, .name)")) == ["3", "Stag"]
+}
+
+test "in any window, each key is printed on its button" {
+  set_time_limit(120s)
+  (number, digits) = each((7, "123456"), (8, "123456789"))
+  tab = open_suit(number)
+  for (width, height) in window_sizes() {
+    tab.resize(width, height)
+    printed = tab.texts(css("button :is(small, kbd)")).join("")
+    expect (width, height, printed) == (width, height, "Space bar{digits}")
+  }
 }

@@ -18,6 +18,14 @@ pub fn open_suit(number: Int) -> BrowserTab {
   tab
 }
 
+// From a small phone, upright or on its side, to a desktop. Each breakpoint in the style sheets has
+// a size on both sides of it.
+pub fn window_sizes() -> List<(Int, Int)> {
+  widths = [320, 360, 480, 568, 667, 832, 833, 1088, 1089, 1920]
+  heights = [320, 375, 480, 600, 672, 673, 832, 1080]
+  widths.flat_map(width => heights.map(height => (width, height)))
+}
+
 pub fn text(tab: BrowserTab, selector: Str) -> Text { tab.texts(css(selector)).join(" | ") }
 
 pub fn stitches_off(tab: BrowserTab) -> Int {
