@@ -81,10 +81,15 @@ kbd {
 .mistaken { background: var(--wrong); }
 .rival { background: var(--lucky); }
 
+@media (hover: none) {
+  kbd { display: none; }
+}
+
 @media (max-width: 52rem) {
   .suspects { contain: none; }
   header { order: 1; text-align: center; }
-  h2, kbd { display: none; }
+  h2 { display: none; }
+  kbd { top: 0.3rem; right: 0.3rem; }
   ul { grid-template: none / repeat(3, minmax(0, 1fr)); gap: 0.45rem; }
   /* Each pair of lookalikes stays together, in a column. */
   ul:not(.crowded) { grid-template-rows: 1fr 1fr; grid-auto-flow: column; }
