@@ -92,6 +92,13 @@ test "the page fits its window, and the main button needs no scrolling" {
   expect not tab.overflows_horizontally(css("html"))
 }
 
+test "a phone on its side shows the hat and the main button at once" {
+  tab = open_suit(5)
+  tab.resize(667, 375)
+  button = tab.bounding_box("Pull the thread")
+  expect button.y + button.height - tab.bounding_box(css("#stage")).y < 375.0
+}
+
 test "clicking at random breaks nothing" {
   set_time_limit(180s)
   open_suit(8).run_random_steps(40)
