@@ -1,6 +1,6 @@
 import test_tabs { css, open_tab, wait }
 
-import ./player { open_after_four_answers, open_suit, pull_until, stitches_off, text }
+import ./player { open_after_four_answers, open_suit, pull_until, stitches_off, text, window_sizes }
 
 with test_tabs
 
@@ -97,6 +97,23 @@ test "a phone on its side shows the hat and the main button at once" {
   tab.resize(667, 375)
   button = tab.bounding_box("Pull the thread")
   expect button.y + button.height - tab.bounding_box(css("#stage")).y < 375.0
+}
+
+test "in any window, the whole pen and the main button show without scrolling" {
+  set_time_limit(120s)
+  tab = open_suit(8)
+  for (width, height) in window_sizes() {
+    tab.resize(width, height)
+    cut_off = ["#stage", "#advance"].filter(selector => {
+      box = tab.bounding_box(css(selector))
+      box.y < 0.0 or box.y + box.height > F64(height) or box.x + box.width > F64(width)
+    })
+
+    expect (width, height, cut_off) == (width, height, [])
+
+    // It doesn't fit by being too small to read, since each square of the grid gets two pixels.
+    expect tab.bounding_box(css("#stage")).width >= 200.0
+  }
 }
 
 test "clicking at random breaks nothing" {
