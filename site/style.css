@@ -44,15 +44,27 @@ h2, h3 { font-family: var(--font-heading); }
 .panel { position: relative; background: var(--card); border-radius: 14px; }
 .panel.padded { padding: clamp(0.9rem, 2vw, 1.4rem); }
 
-/* The pen is as large as it can be with its controls still in the window. */
+/* The pen is as large as it can be with its controls still in the window. In a short one, only the
+   main button has to fit, and the message goes below it. */
 .yard {
+  --with-controls: calc((100dvh - 13rem) * 100 / 76);
+  --with-button: max(15rem, (100svh - 8.5rem) * 100 / 76);
   display: grid;
-  grid-template-columns: min(62%, max(30rem, (100dvh - 13rem) * 100 / 76)) minmax(0, 1fr);
+  grid-template-columns:
+    min(62%, max(30rem, var(--with-controls)), var(--with-button))
+    minmax(0, 1fr);
   gap: 1rem 1.25rem;
   align-items: start;
 }
 
 @media (max-width: 52rem) {
   main { padding-inline: 0.6rem; gap: 0.6rem; }
-  .yard { grid-template-columns: minmax(0, 1fr); gap: 0.6rem; }
+  .yard { gap: 0.6rem; }
+}
+
+/* The suspects go under the pen. suspects.css has the same condition. */
+@media (max-width: 52rem) and (orientation: portrait), (max-width: 34rem) {
+  .yard { grid-template-columns: minmax(0, 1fr); }
+  /* Here the heading and the scores may take three lines. */
+  .yard .pen { max-width: max(13rem, (100svh - 10rem) * 100 / 76); margin-inline: auto; }
 }

@@ -1,5 +1,7 @@
+import json
 import test_tabs { css, open_tab, wait }
 
+import ./journal { Entry, Journal }
 import ./player { open_after_four_answers, open_suit, pull_until, stitches_off, text, window_sizes }
 
 with test_tabs
@@ -102,6 +104,10 @@ test "a phone on its side shows the hat and the main button at once" {
 test "in any window, the whole pen and the main button show without scrolling" {
   set_time_limit(120s)
   tab = open_suit(8)
+
+  // With high scores, the heading takes the most room.
+  entry = Entry { number: 1, verdict: :sure, points: 888, lag: 0, showing: [] }
+  tab.store(:local, "journal", json.encode(Journal { entries: List.filled(9, entry) }))
   for (width, height) in window_sizes() {
     tab.resize(width, height)
     cut_off = ["#stage", "#advance"].filter(selector => {
@@ -112,6 +118,15 @@ test "in any window, the whole pen and the main button show without scrolling" {
     expect (width, height, cut_off) == (width, height, [])
 
     // It doesn't fit by being too small to read, since each square of the grid gets two pixels.
+    expect tab.bounding_box(css("#stage")).width >= 200.0
+    expect not tab.overflows_horizontally(css("#advance, html"))
+  }
+}
+
+test "a window that's zoomed too far for that keeps a pen that can be read" {
+  tab = open_suit(5)
+  for width in [320, 640] {
+    tab.resize(width, 160)
     expect tab.bounding_box(css("#stage")).width >= 200.0
   }
 }

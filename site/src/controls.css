@@ -56,3 +56,7 @@ small { color: inherit; font-size: 0.72rem; font-weight: 400; }
   #stake strong { font-size: 2rem; }
   button { height: 3rem; }
 }
+
+@media (max-height: 22rem) {
+  .controls { column-gap: 0.4rem; padding-inline: 0.5rem; }
+}

@@ -85,14 +85,21 @@ kbd {
   kbd { display: none; }
 }
 
-@media (max-width: 52rem) {
-  .suspects { contain: none; }
+@media (max-width: 52rem), (max-height: 30rem) {
+  .suspects { grid-template-rows: minmax(0, 1fr) auto; }
   header { order: 1; text-align: center; }
   h2 { display: none; }
   kbd { top: 0.3rem; right: 0.3rem; }
-  ul { grid-template: none / repeat(3, minmax(0, 1fr)); gap: 0.45rem; }
+  ul { gap: 0.45rem; }
+  .name, .crowded .name { font-size: 0.78rem; }
+}
+
+/* The lineup is under the pen. */
+@media (max-width: 52rem) and (orientation: portrait), (max-width: 34rem) {
+  .suspects { contain: none; }
+  ul { grid-template: none / repeat(3, minmax(0, 1fr)); }
   /* Each pair of lookalikes stays together, in a column. */
   ul:not(.crowded) { grid-template-rows: 1fr 1fr; grid-auto-flow: column; }
-  canvas { height: auto; max-height: 9.5vh; }
-  .name, .crowded .name { min-height: 0; font-size: 0.78rem; }
+  canvas { height: auto; max-height: max(9.5vh, 3.5rem); }
+  .crowded .name { min-height: 0; }
 }
