@@ -47,6 +47,14 @@ test "the space bar still presses the notebook's buttons" {
   expect text(tab, "#message h2") == "That is not a sheep."
 }
 
+test "the space bar pulls the thread after the answers have been forgotten" {
+  tab = open_after_four_answers()
+  tab.click("Forget my answers")
+  tab.click("Forget")
+  tab.press("space")
+  expect text(tab, "#message h2") == "Stop as early as you dare."
+}
+
 test "a narrow window still shows which digit names each suspect" {
   tab = open_suit(7)
   tab.resize(800, 900)
