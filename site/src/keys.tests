@@ -1,4 +1,4 @@
-import test_tabs { css, wait }
+import test_tabs { BrowserTab, css, wait }
 
 import ./player { open_after_four_answers, open_suit, pull_until, text, window_sizes }
 
@@ -53,6 +53,39 @@ test "the space bar pulls the thread after the answers have been forgotten" {
   tab.click("Forget")
   tab.press("space")
   expect text(tab, "#message h2") == "Stop as early as you dare."
+}
+
+// Whether the space bar does what the main button says, without the focus being moved first.
+fn does_space_play(tab: BrowserTab) -> Bool {
+  if tab.is_visible("Pick a suspect") { tab.press("1") }
+  label = tab.name_of(css("#advance"))
+  tab.press("space")
+  wait(500ms)
+  tab.name_of(css("#advance")) != label
+}
+
+test "the space bar plays from wherever the Tab key goes, except for other buttons" {
+  set_time_limit(120s)
+  tab = open_after_four_answers()
+  tab.focus("Pull the thread")
+  var tried = List<(Text, Bool)>()
+  while not tab.is_focused("Forget my answers") {
+    tab.press("tab")
+    if tab.count(css("button:focus")) == 0 {
+      tried.push((tab.name_of(css(":focus")), does_space_play(tab)))
+    }
+  }
+
+  expect not tried.is_empty() and tried.filter(((_, plays)) => not plays) == []
+}
+
+test "the space bar plays after a click on anything that isn't a button" {
+  set_time_limit(120s)
+  tab = open_after_four_answers()
+  for selector in ["h1", "#stage", "#reliance", "#body-map", ".note", "tbody", "#totals"] {
+    tab.click(css(selector))
+    expect (selector, does_space_play(tab)) == (selector, true)
+  }
 }
 
 test "a narrow window still shows which digit names each suspect" {
