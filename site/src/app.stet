@@ -26,8 +26,7 @@ view Page() {
       </section>
       <Suspects key={current.round.puzzle.number}/>
     </div>
-    // Down here, the space bar presses whichever control has the focus.
-    <div class="stack" on.keydown={if event.key == " " { event.stop_propagation() }}>
+    <div class="stack" on.keydown={keys.leave_space_to_buttons(event)}>
       if current.round.verdict() is not none {
         <Timeline round={current.round}/>
       }
