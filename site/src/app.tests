@@ -60,6 +60,13 @@ test "a double click neither spends the stop nor starts the next suit" {
   expect stitches_off(tab) == 0 and tab.is_visible("Pull the thread")
 }
 
+test "a double click on the culprit leaves the comparison with the closest rival" {
+  tab = open_suit(7)
+  _ = pull_until(tab, 1)
+  tab.double_click("Bear")
+  expect text(tab, "#legend .patch") == "Where the Stag differs"
+}
+
 test "time in another tab costs no more than a frame's wool" {
   tab = open_suit(7)
   off = pull_until(tab, 5)

@@ -31,6 +31,17 @@ test "a key that's held down doesn't spend the stop" {
   expect tab.is_visible("Stop the thread")
 }
 
+test "a digit that's still held from the last suit doesn't answer the next" {
+  tab = open_suit(5)
+  _ = pull_until(tab, 1)
+  tab.key_down("5")
+  tab.click("Next suit")
+  wait(500ms)
+  tab.click("Pull the thread")
+  tab.key_repeat("5")
+  expect text(tab, "#message h2") == "Stop as early as you dare."
+}
+
 test "the space bar names the suspect that has the focus, and then deals the next suit" {
   tab = open_suit(5)
   _ = pull_until(tab, 1)
