@@ -67,6 +67,20 @@ test "a double click on the culprit leaves the comparison with the closest rival
   expect text(tab, "#legend .patch") == "Where the Stag differs"
 }
 
+test "a double click on any of the game's buttons does what one click does" {
+  set_time_limit(120s)
+  answer = each("Bear", "Camel")
+  (once, twice) = (open_suit(7), open_tab("/?suit=7", browser: "other"))
+  twice.set_frame_rate(10)
+  for control in ["Pull the thread", "Stop the thread", answer, "Stag", "Bear", "Next suit"] {
+    once.click(control)
+    twice.double_click(control)
+    wait(500ms)
+    expect (control, text(twice, "#message h2, #legend"))
+      == (control, text(once, "#message h2, #legend"))
+  }
+}
+
 test "time in another tab costs no more than a frame's wool" {
   tab = open_suit(7)
   off = pull_until(tab, 5)

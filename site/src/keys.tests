@@ -42,6 +42,34 @@ test "a digit that's still held from the last suit doesn't answer the next" {
   expect text(tab, "#message h2") == "Stop as early as you dare."
 }
 
+fn expect_repeats_do_nothing(tab: BrowserTab, held: [Text]) {
+  wait(500ms)
+  shown = text(tab, "#message, #legend")
+  for key in held {
+    tab.key_repeat(key)
+    expect (key, text(tab, "#message, #legend")) == (key, shown)
+  }
+}
+
+test "no key's repeats do anything, at any point in a round" {
+  set_time_limit(120s)
+  tab = open_suit(7)
+  tab.focus("Pull the thread")
+  var held = List<Text>()
+  for key in ["1", "2", "3", "4", "5", "6", "space", "enter"] {
+    tab.key_down(key)
+    held.push(key)
+    expect_repeats_do_nothing(tab, held)
+  }
+
+  // The space bar has pulled the thread, and Enter has stopped it.
+  expect tab.is_visible("So, who’s in there?")
+  for control in ["Bear", "Next suit"] {
+    tab.click(control)
+    expect_repeats_do_nothing(tab, held)
+  }
+}
+
 test "the space bar names the suspect that has the focus, and then deals the next suit" {
   tab = open_suit(5)
   _ = pull_until(tab, 1)
