@@ -13,12 +13,13 @@ live commands = List.filled_by(current.round.puzzle.suspects.size, i => {
 }) + [Command { id: Move.advance, label: "Pull or stop the thread", keys: "space" }]
 
 pub fn press(event: KeyEvent) {
-  // A key that's held down would otherwise pull the thread and then spend the one stop.
-  if event.repeat and event.key is " " | "Enter" { return event.prevent_default() }
-  match @listener.press(event, @commands) {
-    some(:advance) => game.advance()
-    some(:choose(suspect)) => game.choose(suspect)
-    none => return
+  // A key that's held down would otherwise go on to spend the one stop, or the one answer.
+  if event.repeat and event.key == "Enter" { return event.prevent_default() }
+  move = @listener.press(event, @commands) else return
+  if event.repeat { return }
+  match move {
+    :advance => game.advance()
+    :choose(suspect) => game.choose(suspect)
   }
 
   Window.scroll_into_view("stage")

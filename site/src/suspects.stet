@@ -45,7 +45,7 @@ view Card(suspect: Int) {
     class.compared={game.compared == suspect}
     aria-label={@name}
     disabled={current.round.phase == :ready}
-    on.click={game.choose(suspect)}
+    on.click={if event.click_count <= 1 { game.choose(suspect) }}
     on.keydown.space={if current.round.can_name() { event.stop_propagation() }}
   >
     <kbd>{suspect + 1}</kbd>
