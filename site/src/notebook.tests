@@ -1,6 +1,6 @@
 import test_tabs { css }
 
-import ./player { open_after_four_answers, open_suit, pull_until, text }
+import ./player { open_after_four_answers, open_suit, pull_until, text, window_sizes }
 
 with test_tabs
 
@@ -38,4 +38,12 @@ test "answers are forgotten only after a yes" {
   tab.click("Forget")
   tab.reload()
   expect text(tab, "#score, #totals, .part-label:has(strong)") == "This evening 0"
+}
+
+test "in any window, the share of right answers shows without scrolling sideways" {
+  tab = open_after_four_answers()
+  for width in Set.of(window_sizes().map(size => size.0)) {
+    tab.resize(width, 740)
+    expect (width, tab.overflows_horizontally(css(".data-table, html"))) == (width, false)
+  }
 }
