@@ -30,3 +30,7 @@ footer {
 @media (max-width: 52rem) {
   .spread { grid-template-columns: minmax(0, 1fr); }
 }
+
+@media (max-width: 25rem) {
+  .spread :global(:is(th, td)) { padding-inline: 0.1rem; font-size: 0.8rem; }
+}
