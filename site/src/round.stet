@@ -94,6 +94,19 @@ pub fn Round.play(edit self, take move: Move) {
     identical(@puzzle, puzzle) and @phase == :ready
   }
 
+  // The page can only come through here, so this says again what a player relies on. Wool comes
+  // off only as it's pulled, a stop takes hold at once, and the answer is the one that was given.
+  claim match (old @phase, move) {
+    (:ready, :start) => @phase == :unraveling
+    (:unraveling, :pull(stitches)) => @off == min(old @off + stitches, @puzzle.order.size)
+      and @phase == if @off == @puzzle.order.size { :stopped } else { :unraveling }
+    (:unraveling, :stop) => @phase == :stopped and @off == old @off
+    (:unraveling | :stopped, :name(suspect)) => @off == old @off
+      and @phase == if 0 <= suspect < @puzzle.suspects.size { :named(suspect) } else { old @phase }
+    (:named(_), :deal(_)) => @off == 0
+    else => identical(self, old self)
+  }
+
   match take move {
     :start => @start()
     :pull(stitches) => @pull(stitches)
