@@ -1,8 +1,9 @@
-import json
 import test_tabs { css, open_tab, wait }
 
-import ./journal { Entry, Journal }
-import ./player { open_after_four_answers, open_suit, pull_until, stitches_off, text, window_sizes }
+import ./journal { Entry }
+import ./player {
+  open_after_four_answers, open_suit, pull_until, stitches_off, store_answers, text, window_sizes,
+}
 
 with test_tabs
 
@@ -128,7 +129,7 @@ test "in any window, the whole pen and the main button show without scrolling" {
 
   // With high scores, the heading takes the most room.
   entry = Entry { number: 1, verdict: :sure, points: 888, lag: 0, showing: [] }
-  tab.store(:local, "journal", json.encode(Journal { entries: List.filled(9, entry) }))
+  store_answers(tab, List.filled_by(9, i => Entry { ..entry, number: 100 + i }))
   for (width, height) in window_sizes() {
     tab.resize(width, height)
     cut_off = ["#stage", "#advance"].filter(selector => {

@@ -8,7 +8,7 @@ import ./current
 import ./journal { Entry, Journal }
 import ./puzzle { Number, Puzzle, rounds_per_evening }
 
-live saved = storage.slot("journal", Journal {})
+live saved = storage.slot("journal", Journal())
 pub live history = @saved.value
 pub live evening = @history.evening(current.round.puzzle.number)
 
@@ -104,6 +104,6 @@ pub action ask_to_forget() {
     accept: "Forget",
     is_destructive: true,
   ) {
-    @saved.set(Journal {})
+    @saved.set(Journal())
   }
 }

@@ -44,13 +44,16 @@ pub fn Entry.of(round: Round) -> Entry? {
   }
 }
 
-pub data Journal {
-  entries: List<Entry> = [],
+// Other files can't write these fields, so an answer can only get in through `add`.
+pub type Journal {
+  pub readonly entries: List<Entry> = [],
   // This has a puzzle's number once for each round in which its thread has been pulled.
   pulls: List<Int> = [],
 }
 
 pub Journal is Json
+
+pub fn Journal.new() -> Journal { Journal {} }
 
 fn Journal.has(self, number: Int) -> Bool { @entries.any(entry => entry.number == number) }
 

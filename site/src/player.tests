@@ -85,6 +85,13 @@ pub fn sample(cells: [Cell]) -> List<Cell> { cells.chunks(29).map(chunk => chunk
 
 pub const ink = TestColor { r: 30, g: 20, b: 40, a: 255 }
 
+pub fn store_answers(tab: BrowserTab, entries: [Entry]) {
+  var saved = Journal()
+  for entry in entries { expect saved.add(entry) }
+
+  tab.store(:local, "journal", json.encode(saved))
+}
+
 pub fn open_after_four_answers() -> BrowserTab {
   entries: List<Entry> = [
     Entry { number: 1, verdict: :sure, points: 300, lag: 20, showing: [:ears, :face] },
@@ -94,6 +101,6 @@ pub fn open_after_four_answers() -> BrowserTab {
   ]
 
   tab = open_suit(7)
-  tab.store(:local, "journal", json.encode(Journal { entries }))
+  store_answers(tab, entries)
   tab
 }

@@ -1,8 +1,7 @@
-import json
 import test_tabs { BrowserTab, css, wait }
 
-import ./journal { Entry, Journal }
-import ./player { open_suit, pull_until, text }
+import ./journal { Entry }
+import ./player { open_suit, pull_until, store_answers, text }
 
 with test_tabs
 
@@ -75,7 +74,7 @@ test "an evening that falls short isn't called the best" {
     showing: [],
   })
 
-  tab.store(:local, "journal", json.encode(Journal { entries }))
+  store_answers(tab, entries)
   _ = pull_until(tab, 1)
   tab.click("Stag")
   expect text(tab, "#best, #nightfall") == "Best 500 | Evening over 400"
