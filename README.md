@@ -9,6 +9,17 @@ Something is standing in the pen in a knitted sheep suit. Pull the thread, watch
 
 It's written in Stet, whose pages are experimental. It has only been tried in Chromium.
 
+## Questions for the owner
+
+The spec doesn't settle these, so each says what the page does today.
+
+1. **Should "Forget my answers" also forget which suits were seen?** It does, so someone can look under the wool, forget, reopen the link and score. Keeping the suits' numbers would stop that, but would leave a trace of what was forgotten.
+2. **Should the page police second looks at all?** It can't see another browser, or a pull that couldn't be saved, so a cheat can still score. Meanwhile a friend who reloads in the middle of a dare can't. Saving the round itself would let them carry on.
+3. **Should dropping a suit cost something?** A reload drops an unanswered suit for free, so the best evening can be made of easy suits alone. It could count as a wrong answer.
+4. **Should a lucky answer earn as much as a sure one?** It does. A blind guess can earn 900, while a sure answer at the last stitch earns nothing.
+5. **What does it mean to rely on a part?** The notebook credits the last part to appear, even if only its solid inside has. In 500 suits stopped 20 stitches after the decisive one, that wasn't the part that settled it in 203, and had no outline showing in 31. It could credit the part that cleared the last suspect.
+6. **Should a journal that can't be read be reported?** The page starts from nothing without a word. The old text stays in the browser as `journal.unread`, even after "Forget my answers". Only damage from outside the page can cause this.
+
 ## How to play
 
 1. Look at how the suspects differ, and **pull the thread** with the button or the space bar.
@@ -19,6 +30,8 @@ A right answer earns a point for each of the 900 stitches that's still on, lucky
 
 Five suits make an evening. They unravel from the hat, the socks, the tail and the nose, so that no part always shows first. Answers are kept in your browser, and a reload drops an unanswered suit at no cost. "Dare a friend" copies a link to the suit that you've just played. Only your first answer to a suit counts, and only if you've pulled its thread just once. So opening a link again gives you the wool back, but only for practice.
 
+The space bar plays from anywhere but another button, which it presses. A held key or a double click counts once, and the main button ignores a second press within 0.4 seconds. The thread waits while its tab is hidden. The pen and the main button fit together in any window from 320 by 320 pixels up.
+
 ## The rules that it keeps
 
 Each rule in bold is proved, for every puzzle and round. The line under it says where the proof stops.
@@ -26,12 +39,12 @@ Each rule in bold is proved, for every puzzle and round. The line under it says 
 - **Exactly one suspect matches the hidden silhouette.** Each suspect is judged by its own animal's shape, and a lineup in which the culprit has a double can't be made.
   - It's only tested that dealing succeeds, and that every animal fits inside the suit, and has a shape and a name of its own. A deal that did have a double would stop with an error.
 - **Stitches come off in a fixed order.** Every puzzle's order holds all of the suit's stitches, row by row from that puzzle's edge.
-  - That the thread turns at the end of each row is only tested.
-- **Stitches never return during a round.** No move changes the order, lowers the count of stitches that are off, restarts a stopped thread or changes an answer. Dealing does nothing until the round has been answered.
+  - The order within a row, where the thread turns at each end, is only tested.
+- **Stitches never return during a round.** No move changes the order, lowers the count of stitches that are off, restarts a stopped thread or changes an answer. A stop takes hold at once, the answer is the suspect who was named, and dealing does nothing until there is one.
   - The compiler lets the page's handlers change the round only by those moves, as long as nothing is added to the few lines of current.stet. Those lines are only tested.
   - A round lasts only as long as its page. Opening a suit's link again starts another round, with all of the wool, which is why there's the next rule.
 - **An answer counts if, and only if, it's the first to its suit, and the journal has no second pull of that thread.** So if two tabs both pull a suit before either answers, neither counts.
-  - Saving each pull, and showing "not counted", are only tested. The rule goes by what this browser has saved, so it can't see a pull in another browser, one that couldn't be saved, or one from before "Forget my answers".
+  - The compiler lets other files add to a journal only by that rule. That the page saves each pull and answer, empties the journal only after a yes, and shows "not counted" is only tested. The rule goes by what this browser has saved, so it can't see a pull in another browser, one that couldn't be saved, or one from before "Forget my answers".
 - **A right answer is lucky if, and only if, another suspect still matched everything uncovered.** A suspect matches just when it fills the same uncovered squares as the culprit, and the decisive stitch is the first after which no other does. Someone who names the only suspect that fits is never called wrong or lucky.
   - Matching is exact, so the evidence can be decisive on one square, before most people would notice it.
 - **A right answer earns the stitches that are left,** so an earlier one earns more. A wrong one earns nothing.
@@ -41,7 +54,7 @@ Each rule in bold is proved, for every puzzle and round. The line under it says 
 - **What follows an answer goes by the very stitch where you stopped.** That covers who's stamped "Still matched", which strands are rivals, and the verdict, points, timing and parts that are recorded. The stitch and the part that clear each suspect are proved too.
   - The order in which the parts appeared is only tested, at every stitch of four suits. That the page shows the stamps and strands is tested on both sides of two stitches that clear a suspect.
 
-The rest of what the page shows is only tested, as are its clock, buttons, keys, links and saving. The tests include double clicks, held keys, a hidden tab and two tabs at once.
+The rest of what the page shows is only tested, as are its clock, buttons, keys, links and saving. The tests include double clicks, held keys, a hidden tab, two tabs at once and windows of 80 sizes.
 
 The proofs are about calls that finish. Indexes, arithmetic and `require` lines that aren't proved are checked as the page runs.
 
@@ -57,4 +70,4 @@ It's all in site/src.
 | Painting | paint, scenery, wool, unmasking |
 | The views | app, pen, controls, suspects, scoreboard, timeline, notebook, body_map, dare |
 
-The page uses Stet's look, data table, tabs, dialog, toasts, shortcuts and icons. It leaves out tooltips, and the shortcuts' palette and help sheet, because each figure is labeled in place and each key is printed on its button.
+The page uses Stet's look, data table, tabs, dialog, toasts, shortcuts and icons. It leaves out tooltips, and the shortcuts' palette and help sheet, because each figure is labeled in place and each key is printed on its button, except on a touch screen.

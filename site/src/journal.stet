@@ -68,7 +68,7 @@ pub spec fn Journal.would_count(self, number: Int) -> Bool {
 pub fn Journal.note_pull(edit self, number: Int) {
   claim @has_met(number)
 
-  // Putting the wool back never earns anything, and a player who isn't warned loses nothing.
+  // A suit's first pull leaves it able to count, and any later one spoils it for every tab.
   claim @would_count(number) == not (old self).has_met(number)
   claim identical(@entries, old @entries)
   claim every other: Int {
