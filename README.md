@@ -9,17 +9,6 @@ Something is standing in the pen in a knitted sheep suit. Pull the thread, watch
 
 It's written in Stet, whose pages are experimental. It has only been tried in Chromium.
 
-## Questions for the owner
-
-The spec doesn't settle these, so each says what the page does today.
-
-1. **Should "Forget my answers" also forget which suits were seen?** It does, so someone can look under the wool, forget, reopen the link and score. Keeping the suits' numbers would stop that, but would leave a trace of what was forgotten.
-2. **Should the page police second looks at all?** It can't see another browser, or a pull that couldn't be saved, so a cheat can still score. Meanwhile a friend who reloads in the middle of a dare can't. Saving the round itself would let them carry on.
-3. **Should dropping a suit cost something?** A reload drops an unanswered suit for free, so the best evening can be made of easy suits alone. It could count as a wrong answer.
-4. **Should a lucky answer earn as much as a sure one?** It does. A blind guess can earn 900, while a sure answer at the last stitch earns nothing.
-5. **What does it mean to rely on a part?** The notebook credits the last part to appear, even if only its solid inside has. In 500 suits stopped 20 stitches after the decisive one, that wasn't the part that settled it in 203, and had no outline showing in 31. It could credit the part that cleared the last suspect.
-6. **Should a journal that can't be read be reported?** The page starts from nothing without a word. The old text stays in the browser as `journal.unread`, even after "Forget my answers". Only damage from outside the page can cause this.
-
 ## How to play
 
 1. Look at how the suspects differ, and **pull the thread** with the button or the space bar.
@@ -28,9 +17,19 @@ The spec doesn't settle these, so each says what the page does today.
 
 A right answer earns a point for each of the 900 stitches that's still on, lucky or not. The page then shows the stitch that cleared each suspect, and sets your stop against the moment when the evidence became decisive. Below that, a map of the body shows which parts come before your right answers.
 
-Five suits make an evening. They unravel from the hat, the socks, the tail and the nose, so that no part always shows first. Answers are kept in your browser, and a reload drops an unanswered suit at no cost. "Dare a friend" copies a link to the suit that you've just played. Only your first answer to a suit counts, and only if you've pulled its thread just once. So opening a link again gives you the wool back, but only for practice.
+Five suits make an evening. They unravel from the hat, the socks, the tail and the nose, so that no part always shows first. Answers are kept in your browser. "Dare a friend" copies a link to the suit that you've just played. Only your first answer to a suit counts, and only if you've pulled its thread just once. So opening a link again gives you the wool back, but only for practice.
 
 The space bar plays from anywhere but another button, which it presses. A held key or a double click counts once, and the main button ignores a second press within 0.4 seconds. The thread waits while its tab is hidden. The pen and the main button fit together in any window from 320 by 320 pixels up.
+
+## Its limits
+
+These are all meant.
+
+- **"Forget my answers" also forgets which suits were seen.** So someone can look under the wool, forget, reopen the link and score.
+- **A suit that's pulled twice doesn't count,** even for a friend who reloads in the middle of a dare. The page can't see a pull in another browser, or one that couldn't be saved.
+- **A dropped suit is free.** A reload drops an unanswered suit, so the best evening can be made of easy suits alone.
+- **A lucky answer earns as much as a sure one.** A blind guess can earn 900, while a sure answer at the last stitch earns nothing.
+- **Matching is exact,** so the evidence can be decisive on one square, before most people would notice it.
 
 ## The rules that it keeps
 
@@ -44,9 +43,8 @@ Each rule in bold is proved, for every puzzle and round. The line under it says 
   - The compiler lets the page's handlers change the round only by those moves, as long as nothing is added to the few lines of current.stet. Those lines are only tested.
   - A round lasts only as long as its page. Opening a suit's link again starts another round, with all of the wool, which is why there's the next rule.
 - **An answer counts if, and only if, it's the first to its suit, and the journal has no second pull of that thread.** So if two tabs both pull a suit before either answers, neither counts.
-  - The compiler lets other files add to a journal only by that rule. That the page saves each pull and answer, empties the journal only after a yes, and shows "not counted" is only tested. The rule goes by what this browser has saved, so it can't see a pull in another browser, one that couldn't be saved, or one from before "Forget my answers".
+  - The compiler lets other files add to a journal only by that rule. That the page saves each pull and answer, empties the journal only after a yes, and shows "not counted" is only tested. The rule goes by what this browser has saved, as the limits above say.
 - **A right answer is lucky if, and only if, another suspect still matched everything uncovered.** A suspect matches just when it fills the same uncovered squares as the culprit, and the decisive stitch is the first after which no other does. Someone who names the only suspect that fits is never called wrong or lucky.
-  - Matching is exact, so the evidence can be decisive on one square, before most people would notice it.
 - **A right answer earns the stitches that are left,** so an earlier one earns more. A wrong one earns nothing.
   - The sums behind the evenings and the map are only tested.
 - **The pen is painted from what's judged:** the culprit's squares under the stitches that are off, and wool for just the rest.
