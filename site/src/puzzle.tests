@@ -1,3 +1,5 @@
+import ./clues
+
 test "an evening's lineups grow, and its suits unravel from every edge" {
   evening = List.filled_by(5, place => deal(700 + place))
   expect evening.map(puzzle => puzzle.suspects.size) == [6, 6, 6, 9, 9]
@@ -34,4 +36,14 @@ test "a dealt suit's thread starts at its own edge, and turns at the end of each
   ends = [puzzle.order[0], puzzle.order[899]].map(stitch => (stitch.column, stitch.row))
   expect ends == [first, last]
   expect puzzle.order == suit.unraveling_order(suit.stitches, puzzle.edge)
+}
+
+test "a suit with a large number is the one that it has always been" {
+  puzzle = deal(987654324)
+  expect puzzle.edge == :tail and puzzle.culprit().animal.name() == "Unicorn"
+  expect puzzle.suspects.map(suspect => suspect.animal.name()) == [
+    "Cat", "Hoofed Cat", "Wolf-tailed Cat", "Fox", "Cat-tailed Fox", "Wolf-tailed Fox",
+    "Unicorn", "Long-eared Unicorn", "Portly Unicorn",
+  ]
+  expect clues.timing(puzzle, 594) == "You stopped on the very stitch where the ears settled it."
 }
