@@ -37,6 +37,8 @@ Each rule in bold is proved, for every puzzle and round. The line under it says 
 
 - **Exactly one suspect matches the hidden silhouette.** Each suspect is judged by its own animal's shape, and a lineup in which the culprit has a double can't be made.
   - It's only tested that dealing succeeds, and that every animal fits inside the suit, and has a shape and a name of its own. A deal that did have a double would stop with an error.
+- **A suit's draws start from its own number,** so that a dare or a saved answer names the same suit after an update.
+  - What's made of the draws is only tested, against fingerprints of about 270 suits, with numbers of every length. Those cover the order, the lineup, the culprit and every suspect's parts.
 - **Stitches come off in a fixed order.** Every puzzle's order holds all of the suit's stitches, row by row from that puzzle's edge.
   - The order within a row, where the thread turns at each end, is only tested.
 - **Stitches never return during a round.** No move changes the order, lowers the count of stitches that are off, restarts a stopped thread or changes an answer. A stop takes hold at once, the answer is the suspect who was named, and dealing does nothing until there is one.

@@ -46,6 +46,10 @@ pub fn deal(number: Number) -> Puzzle {
     else => true
   }
 
+  // Dares and saved answers name a suit by its number, so the draws start from that, at any size.
+  claim random.new called
+  claim before random.new(seed) { seed == number }
+
   var rng = random.new(number)
   place = number % rounds_per_evening
 

@@ -1,3 +1,7 @@
+import codec
+import sha256 { Sha256 }
+
+import ./anatomy { Part }
 import ./clues
 
 test "an evening's lineups grow, and its suits unravel from every edge" {
@@ -46,4 +50,47 @@ test "a suit with a large number is the one that it has always been" {
     "Unicorn", "Long-eared Unicorn", "Portly Unicorn",
   ]
   expect clues.timing(puzzle, 594) == "You stopped on the very stitch where the ears settled it."
+}
+
+// A hash of all that a player sees of these suits, and all that they're judged by.
+fn fingerprint(numbers: [Int]) -> Text {
+  var hash = Sha256()
+  for number in numbers {
+    puzzle = deal(number)
+    hash.add("{puzzle.edge.name} {puzzle.lineup.culprit}")
+    for stitch in puzzle.order { hash.add("{stitch.column},{stitch.row} ") }
+
+    for i, suspect in puzzle.suspects {
+      hash.add(suspect.animal.name())
+      hash.add(puzzle.lineup.silhouettes[i])
+      for part in Part.all {
+        hash.add(part.name)
+        for cell in suspect.chart.cells_of(part) { hash.add([u8(cell.x), u8(cell.y)]) }
+      }
+    }
+  }
+
+  codec.hex(hash.digest()[..8])
+}
+
+// Links and journals out there rely on these, so if one changes, mend the code and not the hash.
+test "numbers of every length deal the suits that they always have" {
+  set_time_limit(120s)
+  (digits, expected) = each(
+    (1, "ae0a5e58287bc096"),
+    (2, "6dde318f2642af9a"),
+    (3, "fafb98c34d52780c"),
+    (4, "20f83dd710994208"),
+    (5, "56ae6d8344a08f8d"),
+    (6, "7a413757f6c85435"),
+    (7, "b9bc2cc83fada551"),
+    (8, "def11a60fb41c48e"),
+    (9, "f4196e3a82aa86d5"),
+  )
+
+  // Six runs of five, which have each place in an evening, from the lowest numbers to the highest.
+  (first, last) = (Int(10).pow(digits - 1) - 1, Int(10).pow(digits) - rounds_per_evening)
+  starts = List.filled_by(6, run => first + (last - first) * run / 5)
+  expect fingerprint(starts.flat_map(start => List.filled_by(rounds_per_evening, i => start + i)))
+    == expected
 }
