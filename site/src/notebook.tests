@@ -1,6 +1,6 @@
-import test_tabs { css }
+import test_tabs { BrowserTab, css }
 
-import ./player { open_after_four_answers, open_suit, pull_until, text, window_sizes }
+import ./player { open_after_four_answers, open_suit, pull_exactly, pull_until, text, window_sizes }
 
 with test_tabs
 
@@ -46,4 +46,65 @@ test "in any window, the share of right answers shows without scrolling sideways
     tab.resize(width, 740)
     expect (width, tab.overflows_horizontally(css(".data-table, html"))) == (width, false)
   }
+}
+
+fn answer(tab: BrowserTab, number: Int, off: Int, suspect: Str) {
+  tab.visit("/?suit={number}")
+  tab.set_frame_rate(10)
+  pull_exactly(tab, off)
+  tab.click(suspect)
+}
+
+// The table's rows that have any answers, under this lens.
+fn counted(tab: BrowserTab, lens: Str) -> List<Text> {
+  tab.click(lens)
+  tab.texts(css("tbody tr")).filter(row => not row.ends_with("0 0 0 –"))
+}
+
+test "a sure answer is credited to the part that settled it, even if the culprit's isn't showing" {
+  set_time_limit(120s)
+  tab = open_suit(10)
+  answer(tab, 10, 215, "Wolf")
+  expect text(tab, "#stake") == "+685 points"
+  expect text(tab, "#message p").ends_with("the tail had settled it.")
+  expect text(tab, "#reliance")
+    == "You rely most on the tail, the latest clue before your one right answer."
+  expect counted(tab, "Latest clue") == ["Tail 1 0 0 100%"]
+  expect text(tab, ".part-label:has(strong)") == "Tail 100%"
+  expect text(tab, ".note").starts_with("Your answers when that part was the latest clue.")
+  expect counted(tab, "Anything showing") == ["Ears 1 0 0 100%", "Face 1 0 0 100%"]
+}
+
+test "the clue changes on the very stitch that clears a suspect" {
+  set_time_limit(120s)
+  (off, opening, rows) = each(
+    (7, "Name a few culprits, and this will show which scraps you rely on.", ""),
+    (8, "You rely most on the face,", "Face 0 1 0 100%"),
+    (402, "You rely most on the face,", "Face 0 1 0 100%"),
+    (403, "You rely most on the back,", "Back 0 1 0 100%"),
+  )
+
+  tab = open_suit(40218)
+  answer(tab, 40218, off, "Curly-tailed Stag")
+  expect text(tab, "#message em") == "Lucky!" and text(tab, "#reliance").starts_with(opening)
+  expect counted(tab, "Latest clue").join(" | ") == rows
+}
+
+test "a wrong answer has a clue, which is the first in the lineup's if a stitch cleared several" {
+  tab = open_suit(30)
+  answer(tab, 30, 20, "Goat")
+  expect text(tab, "#strands li").contains("Antlered Wolf Cleared by the horns at 14")
+  expect text(tab, "#strands li").contains("Long-eared Fox Cleared by the ears at 14")
+  expect counted(tab, "Latest clue") == ["Horns 0 0 1 0%"]
+}
+
+test "an answer with no clue is still among the right answers and the totals" {
+  set_time_limit(120s)
+  tab = open_suit(10)
+  answer(tab, 10, 215, "Wolf")
+  answer(tab, 7, 140, "Bear")
+  answer(tab, 40218, 7, "Curly-tailed Stag")
+  expect text(tab, "#reliance")
+    == "You rely most on the tail, the latest clue before 2 of your 3 right answers."
+  expect tab.has_text(css("#totals"), "In all: 2 sure, 1 lucky and 0 wrong.")
 }
