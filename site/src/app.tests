@@ -174,7 +174,7 @@ test "no other control puts wool back, or restarts a stopped thread" {
   tab.click("Stop the thread")
   for key in ["space", "enter", "escape", "backspace", "ctrl+z", "0", "9"] { tab.press(key) }
 
-  for control in ["Last to appear", "Forget my answers", "Forget"] { tab.click(control) }
+  for control in ["Latest clue", "Forget my answers", "Forget"] { tab.click(control) }
 
   wait(1s)
   expect stitches_off(tab) == off and tab.is_visible("So, who’s in there?")

@@ -13,7 +13,7 @@ test "each part is labeled and dyed by its share of right answers" {
   expect reds[0] == 46 and 90 <= reds[1] <= 115 and 197 <= reds[2] <= 206
   expect reds[3] >= 250 and reds[4] >= 250
 
-  tab.click("Last to appear")
+  tab.click("Latest clue")
   expect text(tab, ".part-label:has(strong)") == "Ears 0% | Face 100% | Tail 100%"
   expect cell_color(tab, "#body-map", frame, 62, 16).r == 46
 }

@@ -71,8 +71,18 @@ pub fn closest_rival(puzzle: Puzzle) -> Int {
     puzzle.lineup.matches(result, off) == puzzle.lineup.is_in_doubt(off)
   }
 
-  closest = puzzle.lineup.rivals(0).max_by(suspect => puzzle.lineup.matches_until(suspect))
-  closest else panic("a lineup has several suspects")
+  puzzle.lineup.last_cleared(puzzle.order.size) else panic("a lineup has several suspects")
+}
+
+// The part that makes the evidence decisive.
+pub fn settling_part(puzzle: Puzzle) -> Part { telltale(puzzle, closest_rival(puzzle)) }
+
+// The part that cleared whoever was cleared last, of those who are when `off` stitches have come
+// off. If a stitch cleared several, it goes by the first in the lineup.
+pub fn latest_clue(puzzle: Puzzle, off: Int) -> Part? {
+  require 0 <= off <= puzzle.order.size
+
+  telltale(puzzle, try puzzle.lineup.last_cleared(off))
 }
 
 // Says why a right answer was lucky.
@@ -85,7 +95,7 @@ pub fn doubt(puzzle: Puzzle, off: Int) -> Text {
 // Compares the moment at which the thread was stopped with when the evidence became decisive.
 pub fn timing(puzzle: Puzzle, off: Int) -> Text {
   decisive = puzzle.lineup.decisive_at()
-  part = telltale(puzzle, closest_rival(puzzle)).name
+  part = settling_part(puzzle).name
   gap = (off - decisive).abs().with_noun("stitch", "stitches")
   if off < decisive {
     "You stopped {gap} before the {part} would have settled it."

@@ -5,13 +5,13 @@ import ./journal { Entry }
 // The two ways to decide which rounds count toward a part.
 pub table Lens | label: Str         | meaning: Str {
   showing      | "Anything showing" | "when any of that part was showing"
-  newest       | "Last to appear"   | "when that part was the last to appear"
+  clue         | "Latest clue"      | "when that part was the latest clue"
 }
 
 fn Lens.counts(self, entry: Entry, part: Part) -> Bool {
   match self {
     :showing => entry.showing.has(part)
-    :newest => entry.showing.last() == part
+    :clue => entry.clue == :part(part)
   }
 }
 
@@ -37,9 +37,9 @@ pub fn Tally.percent_right(self) -> Int? {
   if rounds == 0 { none } else { (100 * @right() + rounds / 2) / rounds }
 }
 
-// Names the part that has most often been the last to appear before a right answer.
+// Names the part that has most often been the latest clue before a right answer.
 pub fn reliance(entries: [Entry]) -> Text {
-  counts = Part.all.map(part => Tally.of_part(entries, part, :newest).right())
+  counts = Part.all.map(part => Tally.of_part(entries, part, :clue).right())
   most = counts.max() else 0
   if most == 0 {
     return "Name a few culprits, and this will show which scraps you rely on."
@@ -54,7 +54,7 @@ pub fn reliance(entries: [Entry]) -> Text {
     "{most} of your {right} right answers"
   }
 
-  "You rely most on {leaders[0]}, the last part to appear before {answers}."
+  "You rely most on {leaders[0]}, the latest clue before {answers}."
 }
 
 fn in_words(items: [Text]) -> Text {

@@ -1,37 +1,46 @@
 import ./clues
+import ./journal { Clue }
 import ./puzzle { Number, Puzzle }
 import ./round { Round, Verdict }
 
-fn entry(verdict: Verdict, showing: [Part], lag: i16 = 0) -> Entry {
-  Entry { number: 0, verdict, points: 0, lag, showing }
+fn entry(verdict: Verdict, clue: Clue, showing: [Part] = [], lag: i16 = 0) -> Entry {
+  Entry { number: 0, verdict, points: 0, lag, showing, clue }
 }
 
-test "a round counts toward every part that showed, or only toward the newest" {
-  entries = [entry(:sure, [:ears, :face]), entry(:lucky, [:ears]), entry(:wrong, [:horns, :ears])]
+test "a round counts toward every part that showed, or only toward its clue" {
+  entries = [
+    entry(:sure, :part(:tail), showing: [:ears, :face]),
+    entry(:lucky, :part(:ears), showing: [:ears]),
+    entry(:wrong, :part(:ears), showing: [:horns, :ears]),
+  ]
+
   expect Tally.of_part(entries, :ears, :showing) == Tally { sure: 1, lucky: 1, wrong: 1 }
   expect Tally.of_part(entries, :ears, :showing).percent_right() == 67
-  expect Tally.of_part(entries, :ears, :newest) == Tally { sure: 0, lucky: 1, wrong: 1 }
+  expect Tally.of_part(entries, :ears, :clue) == Tally { sure: 0, lucky: 1, wrong: 1 }
   expect Tally.of_part(entries, :horns, :showing).percent_right() == 0
-  expect Tally.of_part(entries, :horns, :newest).percent_right() is none
+  expect Tally.of_part(entries, :horns, :clue).percent_right() is none
+  expect Tally.of_part(entries, :tail, :showing).percent_right() is none
+  expect Tally.of_part(entries, :tail, :clue).percent_right() == 100
 }
 
 test "a tie names every part in it" {
-  entries = [entry(:sure, [:tail]), entry(:lucky, [:ears]), entry(:sure, [:legs])]
+  entries = [entry(:sure, :part(:tail)), entry(:lucky, :part(:ears)), entry(:sure, :part(:legs))]
   expect reliance(entries) == "So far you rely equally on the ears, the legs and the tail."
 }
 
 test "wrong answers and blind guesses rely on nothing" {
-  expect reliance([entry(:wrong, [:tail]), entry(:lucky, [])]) == reliance([])
+  expect reliance([entry(:wrong, :part(:tail)), entry(:lucky, :nobody_cleared)]) == reliance([])
 }
 
 test "one very late stop doesn't move the usual one far" {
   expect usual_lag([]) is none
-  expect usual_lag([800, -30, 10].map(lag => entry(:sure, [], lag: i16(lag)))) == 10
-  expect usual_lag([800, -30, 10, 20].map(lag => entry(:sure, [], lag: i16(lag)))) == 15
+  expect usual_lag([800, -30, 10].map(lag => entry(:sure, :nobody_cleared, lag: i16(lag)))) == 10
+  expect usual_lag([800, -30, 10, 20].map(lag => entry(:sure, :nobody_cleared, lag: i16(lag))))
+    == 15
 }
 
 test "a single right answer isn't put as one of one" {
-  expect reliance([entry(:sure, [:tail])]).ends_with("before your one right answer.")
+  expect reliance([entry(:sure, :part(:tail))]).ends_with("before your one right answer.")
 }
 
 fn answer(puzzle: Puzzle, off: Int, suspect: Int) -> Entry {
@@ -82,7 +91,7 @@ test "in any suit, an answer counts toward what last cleared a suspect, and noth
       [last_match, last_match + 1]
     } {
       entries = [answer(dealt, off, Int(pick) % dealt.suspects.size)]
-      credited = Part.all.filter(part => Tally.of_part(entries, part, :newest) != Tally.of([]))
+      credited = Part.all.filter(part => Tally.of_part(entries, part, :clue) != Tally.of([]))
       expect (off, credited) == (off, Part.all.filter(part => expected[off] == part))
     }
   }

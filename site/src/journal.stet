@@ -3,8 +3,16 @@ import json { Json }
 
 import ./anatomy { Part }
 import ./clues
-import ./puzzle { rounds_per_evening }
+import ./puzzle { Puzzle, rounds_per_evening }
 import ./round { Round, Verdict }
+
+// An answer's latest clue. It's unknown if the answer was saved by a page that didn't keep clues.
+pub type Clue = part(Part) | nobody_cleared | unknown
+pub Clue is Json
+
+fn Clue.of(puzzle: Puzzle, off: Int) -> Clue {
+  if clues.latest_clue(puzzle, off) is some(part) { :part(part) } else { :nobody_cleared }
+}
 
 pub data Entry {
   number: Int,
@@ -14,6 +22,7 @@ pub data Entry {
   lag: i16,
   // The parts of the culprit that could be seen, in the order in which they appeared.
   showing: List<Part>,
+  clue: Clue = :unknown,
 }
 
 pub Entry is Json
@@ -41,6 +50,7 @@ pub fn Entry.of(round: Round) -> Entry? {
     points: u16(round.points()),
     lag: i16(round.off - round.puzzle.lineup.decisive_at()),
     showing: clues.parts_showing(round.puzzle, round.off),
+    clue: Clue.of(round.puzzle, round.off),
   }
 }
 

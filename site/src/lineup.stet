@@ -108,6 +108,23 @@ pub fn Lineup.rivals(self, off: Int) -> List<Int> {
   found
 }
 
+// Of the suspects who have been cleared when `off` stitches have come off, the one who was cleared
+// last. If that stitch cleared several, it's the first of them.
+pub fn Lineup.last_cleared(self, off: Int) -> Int? {
+  require 0 <= off <= @stitches
+
+  var last: Int? = none, latest_stitch = -1
+  for suspect in 0..@silhouettes.size {
+    stitch = @matches_until(suspect)
+    if latest_stitch < stitch < off {
+      last = suspect
+      latest_stitch = stitch
+    }
+  }
+
+  last
+}
+
 // How many stitches have to come off before the evidence is decisive.
 pub fn Lineup.decisive_at(self) -> Int {
   claim 0 <= result <= @stitches

@@ -7,7 +7,7 @@ with test_tabs
 test "the table and the sentences add up the journal" {
   tab = open_after_four_answers()
   expect text(tab, "#reliance")
-    == "You rely most on the face, the last part to appear before 2 of your 3 right answers."
+    == "You rely most on the face, the latest clue before 2 of your 3 right answers."
   expect tab.has_text(css("#totals"), "In all: 2 sure, 1 lucky and 1 wrong.")
   expect tab.has_text(css("#totals"), "stop 15 stitches before the evidence")
   expect tab.texts(css("tbody tr")) == [
@@ -15,7 +15,7 @@ test "the table and the sentences add up the journal" {
     "Back 0 0 0 –", "Belly 0 0 0 –", "Legs 0 0 0 –", "Tail 0 1 0 100%",
   ]
 
-  tab.click("Last to appear")
+  tab.click("Latest clue")
   expect tab.texts(css("tbody tr"))[..3] == ["Horns 0 0 0 –", "Ears 0 0 1 0%", "Face 2 0 0 100%"]
 }
 

@@ -94,10 +94,10 @@ pub fn store_answers(tab: BrowserTab, entries: [Entry]) {
 
 pub fn open_after_four_answers() -> BrowserTab {
   entries: List<Entry> = [
-    Entry { number: 1, verdict: :sure, points: 300, lag: 20, showing: [:ears, :face] },
-    Entry { number: 2, verdict: :sure, points: 400, lag: 90, showing: [:ears, :face] },
-    Entry { number: 3, verdict: :wrong, points: 0, lag: -400, showing: [:horns, :ears] },
-    Entry { number: 4, verdict: :lucky, points: 800, lag: -50, showing: [:tail] },
+    Entry { number: 1, verdict: :sure, points: 300, lag: 20, showing: [:ears, :face], clue: :part(:face) },
+    Entry { number: 2, verdict: :sure, points: 400, lag: 90, showing: [:ears, :face], clue: :part(:face) },
+    Entry { number: 3, verdict: :wrong, points: 0, lag: -400, showing: [:horns, :ears], clue: :part(:ears) },
+    Entry { number: 4, verdict: :lucky, points: 800, lag: -50, showing: [:tail], clue: :part(:tail) },
   ]
 
   tab = open_suit(7)
