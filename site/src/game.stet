@@ -5,11 +5,16 @@ import widgets/dialog
 
 import ./clues
 import ./current
-import ./journal { Entry, Journal }
+import ./journal { Clue, Entry, Journal }
 import ./puzzle { Number, Puzzle, rounds_per_evening }
 
 live saved = storage.slot("journal", Journal())
-pub live history = @saved.value
+
+// The clues of answers that were saved without one. They're saved along with the next pull, since a
+// save of their own might land on top of an answer from another tab.
+var found_clues = Map<Entry, Clue>()
+
+pub live history = @saved.value.with_clues(@found_clues)
 pub live evening = @history.evening(current.round.puzzle.number)
 
 // How many stitches' worth of thread has been wound, including part of the next.
@@ -49,7 +54,12 @@ pub action advance() {
 
 fn start() {
   number = current.round.puzzle.number
-  @saved.change(it => it.note_pull(number))
+  found = @found_clues
+  @saved.change(it => {
+    it = it.with_clues(found)
+    it.note_pull(number)
+  })
+
   current.play(:start)
 
   // Otherwise a reload would deal a linked suit again, when it can no longer count.
@@ -91,6 +101,25 @@ task unravel {
     @wound += seconds * stitches_per_second(current.round.off)
     due = @wound.to_int_clamped(current.round.off, current.round.puzzle.order.size)
     current.play(:pull(due - current.round.off))
+  }
+}
+
+const clues_per_frame = 5
+live lacking_clues = @history.entries.filter(entry => entry.lacks_clue())
+
+// A long journal takes seconds, so this goes a little at a time, and the game can be played meanwhile.
+task find_old_clues {
+  run while not @lacking_clues.is_empty()
+
+  // Another tab may save more of them before this is done.
+  while not @lacking_clues.is_empty() {
+    var found = @found_clues
+    for i, entry in copy @lacking_clues {
+      if i > 0 and i % clues_per_frame == 0 { _ = await Window.next_frame() }
+      found[entry] = entry.find_clue()
+    }
+
+    @found_clues = found
   }
 }
 

@@ -3,7 +3,7 @@ import json { Json }
 
 import ./anatomy { Part }
 import ./clues
-import ./puzzle { Puzzle, rounds_per_evening }
+import ./puzzle { Number, Puzzle, rounds_per_evening }
 import ./round { Round, Verdict }
 
 // An answer's latest clue. It's unknown if the answer was saved by a page that didn't keep clues.
@@ -54,6 +54,17 @@ pub fn Entry.of(round: Round) -> Entry? {
   }
 }
 
+// Works out an answer's clue by dealing its suit again, which takes some milliseconds. Only a
+// journal that was edited by hand can have a suit or a stop that doesn't exist, and that has no
+// clue.
+pub fn Entry.find_clue(self) -> Clue {
+  dealt = puzzle.deal(Number.of(@number) else return :nobody_cleared)
+  off = dealt.lineup.decisive_at() + @lag
+  if 0 <= off <= dealt.order.size { Clue.of(dealt, off) } else { :nobody_cleared }
+}
+
+pub fn Entry.lacks_clue(self) -> Bool { @clue == :unknown }
+
 // Other files can't write these fields, so an answer can only get in through `add`.
 pub type Journal {
   pub readonly entries: List<Entry> = [],
@@ -99,6 +110,19 @@ pub fn Journal.add(edit self, entry: Entry) -> ignorable Bool {
   if @has(entry.number) or @pulls.count(pulled => pulled == entry.number) > 1 { return false }
   @entries.push(entry)
   true
+}
+
+// Gives each answer whose clue is unknown the one that has been found for it, if any.
+pub fn Journal.with_clues(self, found: Map<Entry, Clue>) -> Journal {
+  entries = @entries.map(entry => {
+    if entry.lacks_clue() and found.get(entry) is some(clue) {
+      Entry { ..entry, clue }
+    } else {
+      entry
+    }
+  })
+
+  Journal { entries, pulls: @pulls }
 }
 
 // The answers so far in the evening that's under way while this puzzle is in the pen. A finished

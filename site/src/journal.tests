@@ -39,3 +39,27 @@ test "an entry has each part from the very stitch that uncovers it, in the order
 
   expect showing_if_named(round) == seen and seen.size >= 7
 }
+
+test "an answer that was saved without its clue gets the one that it would get today" (
+  number: Number,
+  pick: u8,
+) {
+  set_time_limit(120s)
+  dealt = puzzle.deal(number)
+  last_match = dealt.lineup.matches_until(Int(pick) % dealt.suspects.size)
+  for off in [0, last_match, min(last_match + 1, 900), 900] {
+    var round = Round(dealt)
+    round.start()
+    round.pull(off)
+    _ = round.name(0)
+    entry = Entry.of(round) else panic("it has been answered")
+    expect Entry { ..entry, clue: :unknown }.find_clue() == entry.clue
+  }
+}
+
+// Suit 7 is decisive at stitch 138.
+test "a saved answer whose suit or stop doesn't exist has no clue" {
+  (number, lag) = each((-1, 0), (1_000_000_000, 0), (7, -139), (7, 763))
+  entry = Entry { number, verdict: :sure, points: 0, lag: i16(lag), showing: [] }
+  expect entry.find_clue() == :nobody_cleared
+}

@@ -6,7 +6,7 @@
 // 8, from the nose: three camels, three bears, Goat, *Portly Goat, Curly-tailed Goat
 // 38, from the nose: nine suspects, with the *Wolf-jawed Fox
 import json
-import test_tabs { BrowserTab, TestColor, css, open_tab, wait }
+import test_tabs { BrowserTab, TestColor, css, open_blank_tab, open_tab, wait }
 
 import ./grid { Cell }
 import ./journal { Entry, Journal }
@@ -14,6 +14,15 @@ import ./paint { Frame }
 
 pub fn open_suit(number: Int) -> BrowserTab {
   tab = open_tab("/?suit={number}")
+  tab.set_frame_rate(10)
+  tab
+}
+
+// Opens suit 7 in a browser that already has this text as its journal.
+pub fn open_on_journal(saved: Str) -> BrowserTab {
+  tab = open_blank_tab()
+  tab.store(:local, "journal", saved)
+  tab.visit("/?suit=7")
   tab.set_frame_rate(10)
   tab
 }
