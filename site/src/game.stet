@@ -107,20 +107,18 @@ task unravel {
 const clues_per_frame = 5
 live lacking_clues = @history.entries.filter(entry => entry.lacks_clue())
 
-// A long journal takes seconds, so this goes a little at a time, and the game can be played meanwhile.
+// A long journal takes seconds, so this goes a little at a time, and the game can be played
+// meanwhile.
 task find_old_clues {
-  run while not @lacking_clues.is_empty()
+  restart on @lacking_clues
 
-  // Another tab may save more of them before this is done.
-  while not @lacking_clues.is_empty() {
-    var found = @found_clues
-    for i, entry in copy @lacking_clues {
-      if i > 0 and i % clues_per_frame == 0 { _ = await Window.next_frame() }
-      found[entry] = entry.find_clue()
-    }
-
-    @found_clues = found
+  var found = @found_clues
+  for i, entry in copy @lacking_clues {
+    if i > 0 and i % clues_per_frame == 0 { _ = await Window.next_frame() }
+    found[entry] = entry.find_clue()
   }
+
+  @found_clues = found
 }
 
 pub action ask_to_forget() {

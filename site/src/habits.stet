@@ -39,7 +39,9 @@ pub fn Tally.percent_right(self) -> Int? {
 
 // Names the part that has most often been the latest clue before a right answer.
 pub fn reliance(entries: [Entry]) -> Text {
-  if entries.any(entry => entry.lacks_clue()) { return "Finding the clues of your earlier answers…" }
+  if entries.any(entry => entry.lacks_clue()) {
+    return "Finding the clues of your earlier answers…"
+  }
 
   counts = Part.all.map(part => Tally.of_part(entries, part, :clue).right())
   most = counts.max() else 0

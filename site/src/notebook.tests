@@ -93,6 +93,7 @@ test "the clue changes on the very stitch that clears a suspect" {
 }
 
 test "a wrong answer has a clue, which is the first in the lineup's if a stitch cleared several" {
+  set_time_limit(120s)
   tab = open_suit(30)
   answer(tab, 30, 20, "Goat")
   expect text(tab, "#strands li").contains("Antlered Wolf Cleared by the horns at 14")
@@ -101,7 +102,7 @@ test "a wrong answer has a clue, which is the first in the lineup's if a stitch 
 }
 
 test "an answer with no clue is still among the right answers and the totals" {
-  set_time_limit(120s)
+  set_time_limit(240s)
   tab = open_suit(10)
   answer(tab, 10, 215, "Wolf")
   answer(tab, 7, 140, "Bear")

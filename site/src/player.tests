@@ -8,9 +8,11 @@
 import json
 import test_tabs { BrowserTab, TestColor, css, open_blank_tab, open_tab, wait }
 
+import ./anatomy { Part }
 import ./grid { Cell }
 import ./journal { Entry, Journal }
 import ./paint { Frame }
+import ./round { Verdict }
 
 pub fn open_suit(number: Int) -> BrowserTab {
   tab = open_tab("/?suit={number}")
@@ -101,12 +103,23 @@ pub fn store_answers(tab: BrowserTab, entries: [Entry]) {
   tab.store(:local, "journal", json.encode(saved))
 }
 
+fn answer(
+  number: Int,
+  verdict: Verdict,
+  points: u16,
+  lag: i16,
+  showing: [Part],
+  clue: Part,
+) -> Entry {
+  Entry { number, verdict, points, lag, showing, clue: :part(clue) }
+}
+
 pub fn open_after_four_answers() -> BrowserTab {
-  entries: List<Entry> = [
-    Entry { number: 1, verdict: :sure, points: 300, lag: 20, showing: [:ears, :face], clue: :part(:face) },
-    Entry { number: 2, verdict: :sure, points: 400, lag: 90, showing: [:ears, :face], clue: :part(:face) },
-    Entry { number: 3, verdict: :wrong, points: 0, lag: -400, showing: [:horns, :ears], clue: :part(:ears) },
-    Entry { number: 4, verdict: :lucky, points: 800, lag: -50, showing: [:tail], clue: :part(:tail) },
+  entries = [
+    answer(1, :sure, 300, 20, [:ears, :face], :face),
+    answer(2, :sure, 400, 90, [:ears, :face], :face),
+    answer(3, :wrong, 0, -400, [:horns, :ears], :ears),
+    answer(4, :lucky, 800, -50, [:tail], :tail),
   ]
 
   tab = open_suit(7)
