@@ -51,6 +51,10 @@ Each rule in bold is proved, for every puzzle and round. The line under it says 
 - **A right answer is lucky if, and only if, another suspect still matched everything uncovered.** A suspect matches just when it fills the same uncovered squares as the culprit, and the decisive stitch is the first after which no other does. Someone who names the only suspect that fits is never called wrong or lucky.
 - **A right answer earns the stitches that are left,** so an earlier one earns more. A wrong one earns nothing.
   - The sums behind the evenings and the map are only tested.
+- **An answer's clue is the part that cleared the last suspect to be cleared,** or the first of those in the lineup, and there's none just when nobody had been. It's always in a bare square that tells some suspect from the culprit, so it never comes from under the wool. A sure answer's clue is the part that settled it.
+  - That's proved of the entry that's made for the journal. The notebook's counts and sentence, and the wording of the verdict, are only tested, on drawn suits and on both sides of each stitch that clears a suspect.
+- **Giving older answers their clues loses no answer,** and changes nothing else in the journal.
+  - That they get the clue that they would get today is only tested.
 - **The pen is painted from what's judged:** the culprit's squares under the stitches that are off, and wool for just the rest.
   - That's proved of what `draw_suit` hands to the painters. That it gets the current round, and the painting itself, are tested by reading back every square near the thread and a sample of the others. The portraits, their orange patch and the unmasked culprit are only tested, also by their pixels.
 - **What follows an answer goes by the very stitch where you stopped.** That covers who's stamped "Still matched", which strands are rivals, and the verdict, points, timing and parts that are recorded. The stitch and the part that clear each suspect are proved too.

@@ -81,6 +81,26 @@ pub fn settling_part(puzzle: Puzzle) -> Part { telltale(puzzle, closest_rival(pu
 // off. If a stitch cleared several, it goes by the first in the lineup.
 pub fn latest_clue(puzzle: Puzzle, off: Int) -> Part? {
   require 0 <= off <= puzzle.order.size
+  claim (result is none)
+    == every suspect in 0..puzzle.suspects.size { puzzle.lineup.matches(suspect, off) }
+  claim every suspect in 0..puzzle.suspects.size {
+    if puzzle.lineup.is_last_cleared(suspect, off) { result == some(telltale(puzzle, suspect)) }
+  }
+
+  // Once the evidence is decisive, the clue is the part that the page says settled it.
+  claim if puzzle.suspects.size > 1 and not puzzle.lineup.is_in_doubt(off) {
+    result == some(settling_part(puzzle))
+  }
+
+  // A clue is never under the wool. It's in a bare cell that tells some suspect from the culprit.
+  spec hidden = puzzle.suspects[puzzle.lineup.culprit].chart
+  claim result is none or any suspect in puzzle.suspects {
+    any cell: Cell {
+      puzzle.uncovers(off, cell)
+        and hidden.fills(cell) != suspect.chart.fills(cell)
+        and (hidden.filling(cell) == result or suspect.chart.filling(cell) == result)
+    }
+  }
 
   telltale(puzzle, try puzzle.lineup.last_cleared(off))
 }

@@ -44,6 +44,19 @@ pub fn Entry.of(round: Round) -> Entry? {
     (entry.verdict == :lucky) == (entry.lag < 0)
   }
 
+  claim if result is some(entry) {
+    match entry.clue {
+      :part(part) => clues.latest_clue(round.puzzle, round.off) == some(part)
+      :nobody_cleared => clues.latest_clue(round.puzzle, round.off) is none
+      :unknown => false
+    }
+  }
+
+  // The notebook never credits a sure answer to anything but the part that settled it.
+  claim if result is some(entry) and entry.verdict == :sure and round.puzzle.suspects.size > 1 {
+    entry.clue == :part(clues.settling_part(round.puzzle))
+  }
+
   Entry {
     number: round.puzzle.number,
     verdict: try round.verdict(),
@@ -113,7 +126,14 @@ pub fn Journal.add(edit self, entry: Entry) -> ignorable Bool {
 }
 
 // Gives each answer whose clue is unknown the one that has been found for it, if any.
-pub fn Journal.with_clues(self, found: Map<Entry, Clue>) -> Journal {
+pub fn Journal.with_clues(take self, found: Map<Entry, Clue>) -> Journal {
+  // No answer is lost, and nothing changes but clues that were unknown.
+  claim result.pulls == @pulls and result.entries.size == @entries.size
+  claim every i in 0..@entries.size {
+    result.entries[i] == Entry { ..@entries[i], clue: result.entries[i].clue }
+      and (@entries[i].lacks_clue() or result.entries[i].clue == @entries[i].clue)
+  }
+
   entries = @entries.map(entry => {
     if entry.lacks_clue() and found.get(entry) is some(clue) {
       Entry { ..entry, clue }
@@ -122,7 +142,7 @@ pub fn Journal.with_clues(self, found: Map<Entry, Clue>) -> Journal {
     }
   })
 
-  Journal { entries, pulls: @pulls }
+  Journal { ..self, entries }
 }
 
 // The answers so far in the evening that's under way while this puzzle is in the pen. A finished

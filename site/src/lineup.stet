@@ -108,13 +108,36 @@ pub fn Lineup.rivals(self, off: Int) -> List<Int> {
   found
 }
 
-// Of the suspects who have been cleared when `off` stitches have come off, the one who was cleared
-// last. If that stitch cleared several, it's the first of them.
+// Whether a suspect has been cleared when `off` stitches have come off, and was the last to be. If
+// that stitch cleared several, only the first in the lineup counts.
+pub spec fn Lineup.is_last_cleared(self, suspect: Int, off: Int) -> Bool {
+  @has(suspect) and not @matches(suspect, off) and every other in 0..@silhouettes.size {
+    @matches(other, off)
+      or @matches_until(other) < @matches_until(suspect)
+      or (@matches_until(other) == @matches_until(suspect) and suspect <= other)
+  }
+}
+
+// Gives none if nobody has been cleared.
 pub fn Lineup.last_cleared(self, off: Int) -> Int? {
   require 0 <= off <= @stitches
+  claim (result is none) == every suspect in 0..@silhouettes.size { @matches(suspect, off) }
+  claim if result is some(last) { @is_last_cleared(last, off) }
 
   var last: Int? = none, latest_stitch = -1
   for suspect in 0..@silhouettes.size {
+    invariant if last is some(found) {
+      0 <= found < suspect and latest_stitch == @matches_until(found) and latest_stitch < off
+    } else {
+      latest_stitch == -1
+    }
+
+    invariant every other in 0..suspect {
+      @matches_until(other) >= off
+        or @matches_until(other) < latest_stitch
+        or (@matches_until(other) == latest_stitch and last is some(found) and found <= other)
+    }
+
     stitch = @matches_until(suspect)
     if latest_stitch < stitch < off {
       last = suspect
