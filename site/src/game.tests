@@ -1,6 +1,8 @@
 import test_tabs { BrowserTab, css }
 
-import ./player { open_on_journal, pull_exactly, text }
+import ./player {
+  is_on_screen, open_on_journal, open_suit, pull_exactly, pull_until, text, window_sizes,
+}
 
 with test_tabs
 
@@ -8,11 +10,6 @@ const notice = "Your saved answers couldn’t be read, so the notebook starts ag
 
 fn all_stored(tab: BrowserTab) -> List<Text> {
   tab.stored_keys(:local).filter_map(key => tab.stored(:local, key))
-}
-
-fn forget(tab: BrowserTab) {
-  tab.click("Forget my answers")
-  tab.click("Forget")
 }
 
 test "a journal that can't be read is reported, until another has been started" {
@@ -34,6 +31,63 @@ test "forgetting also erases the copy of a journal that couldn't be read" {
   tab.click("Forget my answers")
   tab.click("Cancel")
   expect all_stored(tab).any(stored => stored.contains(`{broken`))
-  forget(tab)
+  tab.click("Forget my answers")
+  tab.click("Forget")
   expect all_stored(tab).filter(stored => stored.contains(`{broken`)) == []
+}
+
+const one_answer = `{"entries":[{"number":1,"verdict":"sure","points":5,"lag":0,"showing":[]}]`
+
+test "the notice comes just when saved answers are lost, whatever the damage" {
+  set_time_limit(120s)
+  tab = open_suit(7)
+  expect not tab.is_visible(notice)
+  for (before, is_lost) in [
+    (one_answer + "}", false),
+    (one_answer + `,"newer":1}`, false),
+    (`{}`, false),
+    (one_answer, true),
+    (one_answer.replace("sure", "odd") + "}", true),
+    ("", true),
+    ("null", true),
+  ] {
+    tab.store(:local, "journal", before, is_heard: false)
+    tab.reload()
+    expect (before, tab.is_visible(notice)) == (before, is_lost)
+  }
+}
+
+test "in any window, the notice shows without scrolling, and leaves the main button clear" {
+  set_time_limit(120s)
+  tab = open_on_journal(`{broken`)
+  for (width, height) in window_sizes() {
+    tab.resize(width, height)
+    box = tab.bounding_box(css(".toast", showing: notice))
+    expect (width, height, is_on_screen(box, width, height)) == (width, height, true)
+    expect (width, height, box.overlaps(tab.bounding_box(css("#advance"))))
+      == (width, height, false)
+  }
+}
+
+test "the notice doesn't cover the pen while the thread runs, even if nothing can be saved" {
+  set_time_limit(120s)
+  tab = open_on_journal(`{broken`)
+  tab.set_storage_full(each(false, true))
+  expect tab.is_visible(notice)
+  _ = pull_until(tab, 1)
+  expect not tab.is_visible(notice)
+}
+
+test "after a yes to forgetting, only an empty journal is stored, whatever was there before" {
+  set_time_limit(120s)
+  before = each(Text(`{broken`), one_answer + "}", one_answer + `,"newer":1}`)
+  tab = open_on_journal(before)
+  _ = pull_until(tab, 1)
+  tab.click("Bear")
+  tab.click("Forget my answers")
+
+  // Another tab may also put it back while the question is open.
+  if each(false, true) { tab.store(:local, "journal", before) }
+  tab.click("Forget")
+  expect all_stored(tab) == [`{"entries":[],"pulls":[]}`]
 }

@@ -6,7 +6,7 @@
 // 8, from the nose: three camels, three bears, Goat, *Portly Goat, Curly-tailed Goat
 // 38, from the nose: nine suspects, with the *Wolf-jawed Fox
 import json
-import test_tabs { BrowserTab, TestColor, css, open_blank_tab, open_tab, wait }
+import test_tabs { BoundingBox, BrowserTab, TestColor, css, open_blank_tab, open_tab, wait }
 
 import ./anatomy { Part }
 import ./grid { Cell }
@@ -35,6 +35,10 @@ pub fn window_sizes() -> List<(Int, Int)> {
   widths = [320, 360, 480, 568, 667, 832, 833, 1088, 1089, 1920]
   heights = [320, 375, 480, 600, 672, 673, 832, 1080]
   widths.flat_map(width => heights.map(height => (width, height)))
+}
+
+pub fn is_on_screen(box: BoundingBox, width: Int, height: Int) -> Bool {
+  0.0 <= box.x <= F64(width) - box.width and 0.0 <= box.y <= F64(height) - box.height
 }
 
 pub fn text(tab: BrowserTab, selector: Str) -> Text { tab.texts(css(selector)).join(" | ") }
