@@ -44,6 +44,9 @@ h2, h3 { font-family: var(--font-heading); }
 .panel { position: relative; background: var(--card); border-radius: 14px; }
 .panel.padded { padding: clamp(0.9rem, 2vw, 1.4rem); }
 
+/* A warning stays up, so it goes at the top, where it can't cover the main button. */
+.toasts:has([data-kind="warning"]) { --toasts-inset: 0.5rem 0.6rem auto auto; }
+
 /* The pen is as large as it can be with its controls still in the window. In a short one, only the
    main button has to fit, and the message goes below it. */
 .yard {

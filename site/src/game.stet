@@ -2,13 +2,15 @@
 import router
 import storage
 import widgets/dialog
+import widgets/toasts
 
 import ./clues
 import ./current
 import ./journal { Clue, Entry, Journal }
 import ./puzzle { Number, Puzzle, rounds_per_evening }
 
-live saved = storage.slot("journal", Journal())
+const journal_key = "journal"
+live saved = storage.slot(journal_key, Journal())
 
 // The clues of answers that were saved without one. They're saved along with the next pull, since a
 // save of their own might land on top of an answer from another tab.
@@ -121,6 +123,14 @@ task find_old_clues {
   @found_clues = found
 }
 
+// Stopping this takes the toast away, so it never covers a suit that's unraveling.
+task report_damage {
+  run while @saved.is_unreadable and current.round.phase == :ready
+
+  message = "Your saved answers couldn’t be read, so the notebook starts again."
+  _ = await toasts.show_with_button(message, "OK", kind: :warning, duration: 0s)
+}
+
 pub action ask_to_forget() {
   skip if running
 
@@ -131,6 +141,16 @@ pub action ask_to_forget() {
     accept: "Forget",
     is_destructive: true,
   ) {
-    @saved.set(Journal())
+    forget()
+  }
+}
+
+fn forget() {
+  @saved.set(Journal())
+
+  // A slot keeps a copy of what it couldn't read, or lost fields of, and that save may have made
+  // one.
+  for key in Storage.keys(:local) {
+    if key.starts_with("{journal_key}.") { _ = Storage.set(:local, key, none) }
   }
 }
