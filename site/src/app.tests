@@ -1,8 +1,9 @@
-import test_tabs { css, open_tab, wait }
+import test_tabs { BrowserTab, css, open_tab, wait }
 
 import ./journal { Entry }
 import ./player {
-  open_after_four_answers, open_suit, pull_until, stitches_off, store_answers, text, window_sizes,
+  is_on_screen, open_after_four_answers, open_suit, pull_until, stitches_off, store_answers, text,
+  window_sizes,
 }
 
 with test_tabs
@@ -143,6 +144,20 @@ test "in any window, the whole pen and the main button show without scrolling" {
     expect tab.bounding_box(css("#stage")).width >= 200.0
     expect not tab.overflows_horizontally(css("#advance, html"))
   }
+}
+
+// How many of the pen, the main button, the suspects and their names aren't wholly on the screen.
+fn count_cut_off(tab: BrowserTab, width: Int, height: Int) -> Int {
+  boxes = tab.bounding_boxes(css("#stage, #advance, .suspects :is(button, .name)"))
+  boxes.count(box => not is_on_screen(box, width, height))
+}
+
+test "a phone shows the pen, the main button and all nine suspects while the thread runs" {
+  tab = open_suit(40218)
+  tab.resize(390, 800)
+  _ = pull_until(tab, 1)
+  expect tab.is_visible("Stop the thread") and tab.texts(css(".name"))[8] == "Tusked Wolf"
+  expect count_cut_off(tab, 390, 800) == 0
 }
 
 test "a window that's zoomed too far for that keeps a pen that can be read" {
