@@ -124,13 +124,16 @@ test "a phone on its side shows the hat and the main button at once" {
   expect button.y + button.height - tab.bounding_box(css("#stage")).y < 375.0
 }
 
+// With high scores, the heading takes the most room.
+fn store_high_scores(tab: BrowserTab) {
+  entry = Entry { number: 1, verdict: :sure, points: 888, lag: 0, showing: [] }
+  store_answers(tab, List.filled_by(9, i => Entry { ..entry, number: 100 + i }))
+}
+
 test "in any window, the whole pen and the main button show without scrolling" {
   set_time_limit(120s)
   tab = open_suit(8)
-
-  // With high scores, the heading takes the most room.
-  entry = Entry { number: 1, verdict: :sure, points: 888, lag: 0, showing: [] }
-  store_answers(tab, List.filled_by(9, i => Entry { ..entry, number: 100 + i }))
+  store_high_scores(tab)
   for (width, height) in window_sizes() {
     tab.resize(width, height)
     cut_off = ["#stage", "#advance"].filter(selector => {
@@ -158,6 +161,28 @@ test "a phone shows the pen, the main button and all nine suspects while the thr
   _ = pull_until(tab, 1)
   expect tab.is_visible("Stop the thread") and tab.texts(css(".name"))[8] == "Tusked Wolf"
   expect count_cut_off(tab, 390, 800) == 0
+}
+
+test "in any window from 360 by 720 up, every suspect shows with the pen while the thread runs" {
+  set_time_limit(120s)
+
+  // These have six suspects and nine, with names that are long enough to take two lines.
+  tab = open_suit(each(726, 6648))
+  store_high_scores(tab)
+  _ = pull_until(tab, 1)
+  var too_tight = List<(Int, Int)>()
+  for width in [360, 390, 480, 600, 768, 832, 833, 1088, 1089, 1920] {
+    for height in [720, 800, 1024, 1280] {
+      tab.resize(width, height)
+      if count_cut_off(tab, width, height) > 0 { too_tight.push((width, height)) }
+
+      // They don't fit by being too small to read.
+      expect tab.bounding_box(css("#stage")).width >= 200.0
+      expect tab.bounding_boxes(css(".suspects canvas")).all(box => box.height >= 56.0)
+    }
+  }
+
+  expect tab.is_visible("Stop the thread") and too_tight == []
 }
 
 test "a window that's zoomed too far for that keeps a pen that can be read" {
