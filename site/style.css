@@ -67,7 +67,17 @@ h2, h3 { font-family: var(--font-heading); }
 
 /* The suspects go under the pen. suspects.css has the same condition. */
 @media (max-width: 52rem) and (orientation: portrait), (max-width: 34rem) {
-  .yard { grid-template-columns: minmax(0, 1fr); }
+  .yard { --portrait: max(9.5svh, 3.5rem); grid-template-columns: minmax(0, 1fr); }
   /* Here the heading and the scores may take three lines. */
   .yard .pen { max-width: max(13rem, (100svh - 10rem) * 100 / 76); margin-inline: auto; }
+
+  /* Given the height, the pen leaves room for every suspect. The heading and the controls take
+     14.5rem, and a row takes 3rem more than its portraits if a name has two lines. */
+  @media (min-height: 45rem) {
+    .yard { --rows: 2; }
+    .yard:has(.crowded) { --rows: 3; --portrait: max(7.5svh, 3.5rem); }
+    .yard .pen {
+      max-width: calc((100svh - 14.5rem - var(--rows) * (var(--portrait) + 3rem)) * 100 / 76);
+    }
+  }
 }

@@ -100,6 +100,7 @@ kbd {
   ul { grid-template: none / repeat(3, minmax(0, 1fr)); }
   /* Each pair of lookalikes stays together, in a column. */
   ul:not(.crowded) { grid-template-rows: 1fr 1fr; grid-auto-flow: column; }
-  canvas { height: auto; max-height: max(9.5vh, 3.5rem); }
+  button { padding-block: 0.3rem; }
+  canvas { height: auto; max-height: var(--portrait); }
   .crowded .name { min-height: 0; }
 }
