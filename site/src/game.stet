@@ -148,9 +148,7 @@ pub action ask_to_forget() {
 fn forget() {
   @saved.set(Journal())
 
-  // A slot keeps a copy of what it couldn't read, or lost fields of, and that save may have made
-  // one.
-  for key in Storage.keys(:local) {
-    if key.starts_with("{journal_key}.") { _ = Storage.set(:local, key, none) }
-  }
+  // A slot copies text that it couldn't read, or that lost fields. These go last, since that save
+  // may have made one.
+  for suffix in ["unread", "replaced"] { _ = Storage.set(:local, "{journal_key}.{suffix}", none) }
 }
