@@ -41,8 +41,8 @@ Each rule in bold is proved, for every puzzle and round. The line under it says 
 
 - **Exactly one suspect matches the hidden silhouette.** Each suspect is judged by its own animal's shape, and a lineup in which the culprit has a double can't be made.
   - It's only tested that dealing succeeds, and that every animal fits inside the suit, and has a shape and a name of its own. A deal that did have a double would stop with an error.
-- **A suit's draws start from its own number,** so that a dare or a saved answer names the same suit after an update.
-  - What's made of the draws is only tested, against fingerprints of about 270 suits, with numbers of every length. Those cover the order, the lineup, the culprit and every suspect's parts.
+- **A suit's draws start from its own number,** however large.
+  - A number must always deal the same suit, since dares and saved answers go by it. The rest of that is only tested, against fingerprints of about 270 suits, with numbers of every length. Those cover the order, the lineup, the culprit and every suspect's parts.
 - **Stitches come off in a fixed order.** Every puzzle's order holds all of the suit's stitches, row by row from that puzzle's edge.
   - The order within a row, where the thread turns at each end, is only tested.
 - **Stitches never return during a round.** No move changes the order, lowers the count of stitches that are off, restarts a stopped thread or changes an answer. A stop takes hold at once, the answer is the suspect who was named, and dealing does nothing until there is one.
@@ -62,7 +62,7 @@ Each rule in bold is proved, for every puzzle and round. The line under it says 
 - **What follows an answer goes by the very stitch where you stopped.** That covers who's stamped "Still matched", which strands are rivals, and the verdict, points, timing and parts that are recorded. The stitch and the part that clear each suspect are proved too.
   - The order in which the parts appeared is only tested, at every stitch of four suits. That the page shows the stamps and strands is tested on both sides of two stitches that clear a suspect.
 
-The rest of what the page shows is only tested, as are its clock, buttons, keys, links and saving. The tests include double clicks, held keys, a hidden tab, two tabs at once and windows of 80 sizes.
+The rest of what the page shows is only tested, as are its clock, buttons, keys, links, saving and forgetting. The tests include double clicks, held keys, a hidden tab, two tabs at once and windows of 80 sizes.
 
 The proofs are about calls that finish. Indexes, arithmetic and `require` lines that aren't proved are checked as the page runs.
 
