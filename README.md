@@ -19,9 +19,13 @@ A right answer earns a point for each of the 900 stitches that's still on, lucky
 
 The notebook counts an answer toward every part that was showing, or toward its **latest clue** alone. That's the part that cleared the last suspect to be cleared before you stopped, even if the culprit lacks it. If one stitch cleared several, it goes by the first in the lineup. An answer has no clue if nobody had been cleared, but is still among the right answers and the totals. "You rely most on…" goes by the clues of right answers. Answers that were saved before clues were kept get theirs as the page opens, and the notebook says so if that takes a while.
 
+A wrong answer **overlooks** a part if the suspect you named had been cleared when the thread stopped. It's the part that the timeline gives for that suspect. Otherwise it was a fair guess, and the verdict says which. The notebook's "Blind spots" tab counts these for each part, in its table and on the map. Answers that were saved before this was kept overlook nothing. A part's **delay** is the median number of stitches by which you stopped after the decisive one, rounded down, over the sure answers that it settled. Your blind spot is the part that you've overlooked most. A tie goes to the longer delay, where even 0 is longer than none, and then to the first part from the horns to the tail, however the table is sorted.
+
 Five suits make an evening. They unravel from the hat, the socks, the tail and the nose, so that no part always shows first. Answers are kept in your browser. "Dare a friend" copies a link to the suit that you've just played. Only your first answer to a suit counts, and only if you've pulled its thread just once. So opening a link again gives you the wool back, but only for practice.
 
-If the saved answers can't be read, the page says so at the top of the window until you pull the thread, and the notebook starts again. The browser keeps a copy of the damaged text, as `journal.unread`, until "Forget my answers", which erases every copy of the journal.
+A **drill** is five different suits that one part settles, drawn at random from those that you haven't met. Start one from "Blind spots", or leave it, before the thread is pulled or after an answer. Starting one replaces any that's under way, and a reload drops it. Its points aren't counted, and all that the notebook keeps is how many of the five were sure, once the fifth is answered. Pulling a drill's suit is meeting it, so it can't score later. Afterwards the evening carries on, with the very suit that you put aside if you hadn't pulled it. A dare's link stays in the address meanwhile, so a reload brings that back too.
+
+If the saved answers can't be read, the page says so at the top of the window until you pull the thread, and the notebook starts again. The browser keeps a copy of the damaged text, as `journal.unread`, until "Forget my answers", which erases every copy of the journal. That button shows whenever there's an answer, a drill's result or damaged text to erase. It leaves a drill that's under way running.
 
 The space bar plays from anywhere but another button, which it presses. A held key or a double click counts once, and the main button ignores a second press within 0.4 seconds. The thread waits while its tab is hidden. The pen and the main button fit together in any window from 320 by 320 pixels up. From 360 by 720 up, all of the suspects show with them while the thread runs, and in a smaller window you may have to scroll to some.
 
