@@ -105,6 +105,35 @@ pub fn latest_clue(puzzle: Puzzle, off: Int) -> Part? {
   telltale(puzzle, try puzzle.lineup.last_cleared(off))
 }
 
+// The part that someone overlooks by naming this suspect when `off` stitches have come off. Gives
+// none if the suspect still matches.
+pub fn overlooked(puzzle: Puzzle, off: Int, suspect: Int) -> Part? {
+  require puzzle.lineup.has(suspect) and 0 <= off <= puzzle.order.size
+  claim (result is none) == puzzle.lineup.matches(suspect, off)
+  claim result is none or result == some(telltale(puzzle, suspect))
+
+  // It's never under the wool. It's in a bare cell that tells this suspect from the culprit.
+  spec hidden = puzzle.suspects[puzzle.lineup.culprit].chart
+  spec theirs = puzzle.suspects[suspect].chart
+  claim result is none or any cell: Cell {
+    puzzle.uncovers(off, cell)
+      and hidden.fills(cell) != theirs.fills(cell)
+      and (hidden.filling(cell) == result or theirs.filling(cell) == result)
+  }
+
+  if off <= puzzle.lineup.matches_until(suspect) { none } else { telltale(puzzle, suspect) }
+}
+
+// Says whether a wrong answer could have been avoided.
+pub fn mistake(puzzle: Puzzle, off: Int, suspect: Int) -> Text {
+  name = puzzle.suspects[suspect].animal.name()
+  if overlooked(puzzle, off, suspect) is some(part) {
+    "The {part.name} had cleared the {name} at stitch {puzzle.lineup.matches_until(suspect) + 1}."
+  } else {
+    "The {name} still matched, so that was a fair guess."
+  }
+}
+
 // Says why a right answer was lucky.
 pub fn doubt(puzzle: Puzzle, off: Int) -> Text {
   rivals = puzzle.lineup.rivals(off)

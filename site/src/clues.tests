@@ -1,5 +1,5 @@
 import ./animal { Animal }
-import ./puzzle { deal }
+import ./puzzle { Number, deal }
 
 // A plain wolf is in the suit. The others have more of something, or less.
 fn wolves() -> Puzzle {
@@ -44,5 +44,26 @@ test "a comparison marks what only the suspect has, and what only the culprit ha
   for i, suspect in puzzle.suspects {
     expect differences(puzzle, i)
       == cells.filter(cell => (bear.part_at(cell) is none) != (suspect.chart.part_at(cell) is none))
+  }
+}
+
+test "in any suit, a part is overlooked from the first bare cell that tells a suspect apart" (
+  number: Number,
+) {
+  set_time_limit(120s)
+  puzzle = deal(number)
+  expect overlooked(puzzle, 900, puzzle.lineup.culprit) is none
+  for i, suspect in puzzle.suspects {
+    charts = [suspect.chart, puzzle.culprit().chart]
+
+    // For each stitch, the parts that just one of the two has in a cell under it.
+    telling = puzzle.order.map(stitch => stitch.cells().flat_map(cell => {
+      parts = charts.filter_map(chart => chart.part_at(cell))
+      if parts.size == 1 { parts } else { [] }
+    }))
+
+    first = telling.find_where(parts => not parts.is_empty()) else continue
+    expect [0, first, first + 1, 900].map(off => overlooked(puzzle, off, i))
+      == [none, none, some(telling[first][0]), some(telling[first][0])]
   }
 }

@@ -55,6 +55,9 @@ view Message() {
     </h2>
     <p>
       if verdict == :lucky { "{clues.doubt(current.round.puzzle, current.round.off)} " }
+      if verdict == :wrong and current.round.phase is :named(suspect) {
+        "{clues.mistake(current.round.puzzle, current.round.off, suspect)} "
+      }
       {clues.timing(current.round.puzzle, current.round.off)}
     </p>
   } else if current.round.phase == :ready and game.history.has_met(current.round.puzzle.number) {
