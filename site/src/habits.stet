@@ -37,12 +37,11 @@ pub fn Tally.percent_right(self) -> Int? {
   if rounds == 0 { none } else { (100 * @right() + rounds / 2) / rounds }
 }
 
+pub const finding_clues = "Finding the clues of your earlier answers…"
+
 // Names the part that has most often been the latest clue before a right answer.
 pub fn reliance(entries: [Entry]) -> Text {
-  if entries.any(entry => entry.lacks_clue()) {
-    return "Finding the clues of your earlier answers…"
-  }
-
+  if entries.any(entry => entry.lacks_clue()) { return finding_clues }
   counts = Part.all.map(part => Tally.of_part(entries, part, :clue).right())
   most = counts.max() else 0
   if most == 0 {

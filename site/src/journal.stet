@@ -23,6 +23,8 @@ pub data Entry {
   // The parts of the culprit that could be seen, in the order in which they appeared.
   showing: List<Part>,
   clue: Clue = :unknown,
+  // The part that had cleared the suspect who was named. Older pages didn't keep it.
+  overlooked: Part? = none,
 }
 
 pub Entry is Json
@@ -57,6 +59,14 @@ pub fn Entry.of(round: Round) -> Entry? {
     entry.clue == :part(clues.settling_part(round.puzzle))
   }
 
+  claim if result is some(entry) and round.phase is :named(named) {
+    entry.overlooked == clues.overlooked(round.puzzle, round.off, named)
+  }
+
+  // The notebook never says that a right answer overlooked something.
+  claim if result is some(entry) and entry.verdict != :wrong { entry.overlooked is none }
+
+  :named(suspect) = round.phase else return none
   Entry {
     number: round.puzzle.number,
     verdict: try round.verdict(),
@@ -64,6 +74,7 @@ pub fn Entry.of(round: Round) -> Entry? {
     lag: i16(round.off - round.puzzle.lineup.decisive_at()),
     showing: clues.parts_showing(round.puzzle, round.off),
     clue: Clue.of(round.puzzle, round.off),
+    overlooked: clues.overlooked(round.puzzle, round.off, suspect),
   }
 }
 
