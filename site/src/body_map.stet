@@ -1,8 +1,10 @@
-// An animal that has every part, with each one dyed by how often it came before a right answer.
+// An animal that has every part, with each one dyed by how often it came before a right answer, or
+// by how often it was overlooked.
 import browser
 
 import ./anatomy { Part }
 import ./animal { Animal }
+import ./blind_spots
 import ./habits { Lens, Tally }
 import ./journal { Entry }
 import ./paint { Frame }
@@ -21,15 +23,42 @@ table pin(part: Part) -> (Int, Int) {
   :tail  => (10, 49)
 }
 
-// The dye runs from plum for never right to gold for always, as in the key under the map.
+// What's printed beside a part, and how far its dye is along the key.
+data Figure { text: Text, percent: Int }
+
+// A figure for each part that has one, and the words at the two ends of the key.
+pub type Reading { figures: List<Figure?>, subject: Text, least: Text, most: Text }
+
+pub fn Reading.of_right_answers(entries: [Entry], lens: Lens) -> Reading {
+  figures = Part.all.map(part => {
+    share = Tally.of_part(entries, part, lens).percent_right()
+    share.map(percent => Figure { text: "{percent}%", percent })
+  })
+
+  subject = "your share of right answers"
+  Reading { figures, subject, least: "Never right", most: "Always right" }
+}
+
+pub fn Reading.of_overlooking(entries: [Entry]) -> Reading {
+  counts = Part.all.map(part => blind_spots.times_overlooked(entries, part))
+  highest = counts.max() else 0
+  figures = counts.map(count => {
+    some(Figure { text: "{count}", percent: if count == 0 { 0 } else { 100 * count / highest } })
+  })
+
+  subject = "how often you overlooked each part"
+  Reading { figures, subject, least: "Never overlooked", most: "Overlooked most" }
+}
+
+// The dye runs from plum to gold, as in the key under the map.
 fn dye(percent: Int?) -> Text {
   share = percent else return "#2e2338"
   "rgb({90 + 160 * share / 100} {60 + 140 * share / 100} {130 - 60 * share / 100})"
 }
 
-pub view BodyMap(entries: [Entry], lens: Lens) {
+pub view BodyMap(reading: Reading) {
   var canvas: HTMLCanvasElement? = none
-  live percents = Part.all.map(part => Tally.of_part(entries, part, lens).percent_right())
+  live percents = reading.figures.map(figure => figure?.percent)
 
   task repaint {
     run while @canvas is not none
@@ -52,16 +81,16 @@ pub view BodyMap(entries: [Entry], lens: Lens) {
         width={frame.pixel_width()}
         height={frame.pixel_height()}
         role="img"
-        aria-label="A map of the body, colored by your share of right answers"
+        aria-label="A map of the body, colored by {reading.subject}"
         on.mount={@canvas = element}
       ></canvas>
-      for i, part in Part.all key i { <Label part={part} percent={@percents[i]}/> }
+      for i, part in Part.all key i { <Label part={part} figure={reading.figures[i]}/> }
     </div>
-    <figcaption>"Never right" <span class="ramp"></span> "Always right"</figcaption>
+    <figcaption>{reading.least} <span class="ramp"></span> {reading.most}</figcaption>
   </figure>
 }
 
-view Label(part: Part, percent: Int?) {
+view Label(part: Part, figure: Figure?) {
   (x, y) = pin(part)
 
   <span
@@ -70,6 +99,6 @@ view Label(part: Part, percent: Int?) {
     style.top="{100 * (y - frame.top) / frame.height}%"
   >
     {part.label}
-    if percent is some(share) { " " <strong>"{share}%"</strong> }
+    if figure is some(shown) { " " <strong>{shown.text}</strong> }
   </span>
 }

@@ -16,6 +16,8 @@
   font-size: 0.85rem;
 }
 
+#blind-spot { margin-block: 0.7rem 0.3rem; font-weight: 700; }
+
 footer {
   display: flex;
   flex-wrap: wrap;
@@ -33,4 +35,6 @@ footer {
 
 @media (max-width: 25rem) {
   .spread :global(:is(th, td)) { padding-inline: 0.1rem; font-size: 0.8rem; }
+  .spread :global([role="tablist"]) { gap: 0.7rem; }
+  .spread :global([role="tab"]) { padding-inline: 0; font-size: 0.8rem; }
 }

@@ -4,34 +4,52 @@ import extra/data_table
 import widgets/tabs
 
 import ./anatomy { Part }
-import ./body_map { BodyMap }
+import ./blind_spots
+import ./body_map { BodyMap, Reading }
 import ./game
 import ./habits { Lens, Tally }
 import ./journal { Entry }
 
+type Tab = habits(Lens) | blind_spots
+
 pub view Notebook(entries: [Entry]) {
-  var lens = Lens.showing
+  var tab = Tab.habits(:showing)
+  live reading = match @tab {
+    :habits(lens) => Reading.of_right_answers(entries, lens)
+    :blind_spots => Reading.of_overlooking(entries)
+  }
 
   <section class="panel padded" aria-labelledby="notebook-title">
     <h2 id="notebook-title">"The scraps you rely on"</h2>
     <p id="reliance" class="muted">{habits.reliance(entries)}</p>
     <div class="spread">
-      <BodyMap entries={entries} lens={@lens}/>
+      <BodyMap reading={@reading}/>
       <div>
         <tabs.Tabs
           id="lens"
           aria-label="Rounds to count"
-          items={Lens.all}
-          selected={@lens}
-          on.select={@lens = value}
+          items={Lens.all.map(lens => Tab.habits(lens)) + [Tab.blind_spots]}
+          selected={@tab}
+          on.select={@tab = value}
         >
-          view label(choice) { {choice.label} }
+          view label(choice) {
+            if choice is :habits(lens) { {lens.label} } else { "Blind spots" }
+          }
         </tabs.Tabs>
         <tabs.Panel id="lens">
-          <p class="note">
-            "Your answers {@lens.meaning}. A right one is lucky if another suspect still matched."
-          </p>
-          <PartTable entries={entries} lens={@lens}/>
+          if @tab is :habits(lens) {
+            <p class="note">
+              "Your answers {lens.meaning}. A right one is lucky if another suspect still matched."
+            </p>
+            <PartTable entries={entries} lens={lens}/>
+          } else {
+            <p id="blind-spot">{blind_spots.summary(entries)}</p>
+            <BlindSpotTable entries={entries}/>
+            <p class="note">
+              "You overlook a part by naming a suspect that it had cleared. Its delay is how many "
+              "stitches you typically wait once it has settled a suit."
+            </p>
+          }
         </tabs.Panel>
       </div>
     </div>
@@ -67,6 +85,30 @@ view PartTable(entries: [Entry], lens: Lens) {
       } else {
         "–"
       }
+    }
+  </data_table.Table>
+}
+
+data BlindSpotRow { part: Text, overlooked: Int, delay: Int? }
+BlindSpotRow is fields.Fields
+
+view BlindSpotTable(entries: [Entry]) {
+  live rows = Part.all.map(part => BlindSpotRow {
+    part: part.label,
+    overlooked: blind_spots.times_overlooked(entries, part),
+    delay: blind_spots.delay(entries, part),
+  })
+
+  live columns = [
+    data_table.column("part", "Part"),
+    data_table.column("overlooked", "Overlooked", numeric: true),
+    data_table.column("delay", "Delay", numeric: true),
+  ]
+  live table = data_table.table(@rows, row => row.part, @columns)
+
+  <data_table.Table table={@table} label="Blind spots by part of the body" cards={false}>
+    view cell(row, field) {
+      if field == "delay" and row.delay is none { "–" } else { "{@table.cell_text(row, field)}" }
     }
   </data_table.Table>
 }

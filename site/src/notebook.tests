@@ -42,11 +42,15 @@ test "answers are forgotten only after a yes" {
   expect text(tab, "#score, #totals, .part-label:has(strong)") == "This evening 0"
 }
 
-test "in any window, the share of right answers shows without scrolling sideways" {
+test "in any window, each tab's table shows without scrolling sideways" {
   tab = open_after_four_answers()
+  tab.click(each("Anything showing", "Blind spots"))
   for width in Set.of(window_sizes().map(size => size.0)) {
     tab.resize(width, 740)
-    expect (width, tab.overflows_horizontally(css(".data-table, html"))) == (width, false)
+    for selector in [".data-table", "[role=tablist]", "html"] {
+      expect (width, selector, tab.overflows_horizontally(css(selector)))
+        == (width, selector, false)
+    }
   }
 }
 
@@ -169,4 +173,60 @@ test "answers that are forgotten while their clues are being found stay forgotte
   _ = pull_until(tab, 1)
   tab.reload()
   expect text(tab, "#totals") == "" and tab.has_text(css("#reliance"), "Name a few culprits")
+}
+
+// The sentence about the blind spot, and each part that has been overlooked or has a delay.
+fn blind_spots_shown(tab: BrowserTab) -> Text {
+  tab.click("Blind spots")
+  rows = tab.texts(css("tbody tr")).map(row => row.split(' ').list()[..3].join(" "))
+  expect rows.size == 8
+  ([text(tab, "#blind-spot")] + rows.filter(row => not row.ends_with(" 0 –"))).join(" | ")
+}
+
+test "a part is overlooked by a counted answer, and not by a second one to that suit" {
+  set_time_limit(120s)
+  tab = open_suit(40218)
+  answer(tab, 40218, 158, "Soft-pawed Camel")
+  expect blind_spots_shown(tab) == "Your blind spot is the face. | Face 1 –"
+  answer(tab, 40218, 158, "Wolf")
+  expect text(tab, "#message p").starts_with("The face had cleared the Wolf at stitch 13.")
+  expect blind_spots_shown(tab) == "Your blind spot is the face. | Face 1 –"
+}
+
+test "a fair guess overlooks nothing, but the same answer does a stitch later" {
+  set_time_limit(120s)
+  (off, shown) =
+    each((402, "No blind spot so far."), (403, "Your blind spot is the back. | Back 1 –"))
+
+  tab = open_suit(40218)
+  answer(tab, 40218, off, "Humped Stag")
+  expect blind_spots_shown(tab) == shown
+}
+
+test "the blind spot goes by what's overlooked, and then by the delay" {
+  set_time_limit(360s)
+  tab = open_suit(10)
+  answer(tab, 10, 215, "Wolf")
+  answer(tab, 7, 141, "Bear")
+  answer(tab, 8, 380, "Portly Goat")
+  answer(tab, 40218, 403, "Curly-tailed Stag")
+  expect blind_spots_shown(tab) == "Your blind spot is the belly. | Belly 0 20 | Tail 0 11"
+  answer(tab, 30, 100, "Goat")
+  expect blind_spots_shown(tab)
+    == "Your blind spot is the horns. | Horns 1 – | Belly 0 20 | Tail 0 11"
+  answer(tab, 123, 800, "Cat-tailed Unicorn")
+  expect blind_spots_shown(tab)
+    == "Your blind spot is the tail. | Horns 1 – | Belly 0 20 | Tail 1 11"
+}
+
+// The page saved these before it kept what was overlooked: the Wolf at 215 in suit 10, and the
+// Soft-pawed Camel at 158 in suit 40218.
+const wolf_and_camel = `{"entries":[{"number":10,"verdict":"sure","points":685,"lag":20,`
+  + `"showing":["ears","face"],"clue":{"part":"tail"}},{"number":40218,"verdict":"wrong",`
+  + `"points":0,"lag":-544,"showing":["face","horns"],"clue":{"part":"face"}}],"pulls":[10,40218]}`
+
+test "older answers overlook nothing, but have their delays, even if they were saved without clues" {
+  tab = open_on_journal(each(Text(wolf_and_camel), old_journal([old_wolf])))
+  expect blind_spots_shown(tab) == "Your blind spot is the tail. | Tail 0 20"
+  expect text(tab, "#score") == "This evening 685"
 }
