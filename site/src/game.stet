@@ -12,6 +12,11 @@ import ./puzzle { Number, Puzzle, rounds_per_evening }
 const journal_key = "journal"
 live saved = storage.slot(journal_key, Journal())
 
+// The slot keeps text that it couldn't read here, once it has saved over it.
+live damaged_copy = storage.slot("{journal_key}.unread", Text(), from_text: any_text)
+
+fn any_text(text: Str) -> Text? { Text(text) }
+
 // The clues of answers that were saved without one. They're saved along with the next pull, since a
 // save of their own might land on top of an answer from another tab.
 var found_clues = Map<Entry, Clue>()
@@ -131,6 +136,9 @@ task report_damage {
   _ = await toasts.show_with_button(message, "OK", kind: :warning, duration: 0s)
 }
 
+pub live can_forget =
+  not @history.entries.is_empty() or @saved.is_unreadable or @damaged_copy.found is not none
+
 pub action ask_to_forget() {
   skip if running
 
@@ -147,6 +155,9 @@ pub action ask_to_forget() {
 
 fn forget() {
   @saved.set(Journal())
+
+  // Text that can't be read is still there if that save changed nothing, or if it failed.
+  if @saved.is_unreadable { _ = Storage.set(:local, journal_key, none) }
 
   // A slot copies text that it couldn't read, or that lost fields. These go last, since that save
   // may have made one.

@@ -36,6 +36,40 @@ test "forgetting also erases the copy of a journal that couldn't be read" {
   expect all_stored(tab).filter(stored => stored.contains(`{broken`)) == []
 }
 
+test "damaged text can be forgotten with no answer, before it's been copied or after" {
+  set_time_limit(120s)
+  tab = open_on_journal(each(`{broken`, ""))
+  steps = each(0..3)
+  if steps >= 1 { _ = pull_until(tab, 1) }
+  if steps >= 2 { tab.reload() }
+  tab.click("Forget my answers")
+  tab.click("Forget")
+  expect all_stored(tab) == if steps == 0 { [] } else { [`{"entries":[],"pulls":[]}`] }
+  expect not tab.is_visible("Forget my answers") and not tab.is_visible(notice)
+}
+
+test "damaged text is forgotten even if nothing can be saved" {
+  tab = open_on_journal(`{broken`)
+  tab.set_storage_full(true)
+  if each(false, true) { _ = pull_until(tab, 1) }
+  tab.click("Forget my answers")
+  tab.click("Forget")
+  expect all_stored(tab) == []
+}
+
+test "forgetting is offered only while there's something to erase, whichever tab erases it" {
+  set_time_limit(120s)
+  (first, second) = (open_suit(7), open_suit(5))
+  _ = pull_until(first, 1)
+  expect not first.is_visible("Forget my answers")
+  first.store(:local, "journal", `{broken`)
+  _ = pull_until(second, 1)
+  expect first.is_visible("Forget my answers")
+  second.click("Forget my answers")
+  second.click("Forget")
+  expect not first.is_visible("Forget my answers")
+}
+
 const one_answer = `{"entries":[{"number":1,"verdict":"sure","points":5,"lag":0,"showing":[]}]`
 
 test "the notice comes just when saved answers are lost, whatever the damage" {

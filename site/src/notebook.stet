@@ -53,7 +53,12 @@ pub view Notebook(entries: [Entry]) {
         </tabs.Panel>
       </div>
     </div>
-    if habits.usual_lag(entries) is some(lag) { <Totals tally={Tally.of(entries)} lag={lag}/> }
+    if game.can_forget {
+      <footer>
+        if habits.usual_lag(entries) is some(lag) { <Totals tally={Tally.of(entries)} lag={lag}/> }
+        <button class="ghost small" on.click={game.ask_to_forget()}>"Forget my answers"</button>
+      </footer>
+    }
   </section>
 }
 
@@ -116,12 +121,9 @@ view BlindSpotTable(entries: [Entry]) {
 view Totals(tally: Tally, lag: Int) {
   gap = lag.abs().with_noun("stitch", "stitches")
 
-  <footer>
-    <p id="totals">
-      "In all: {tally.sure} sure, {tally.lucky} lucky and {tally.wrong} wrong. You typically stop "
-      if lag < 0 { "{gap} before" } else if lag > 0 { "{gap} after" } else { "just as" }
-      " the evidence becomes decisive."
-    </p>
-    <button class="ghost small" on.click={game.ask_to_forget()}>"Forget my answers"</button>
-  </footer>
+  <p id="totals">
+    "In all: {tally.sure} sure, {tally.lucky} lucky and {tally.wrong} wrong. You typically stop "
+    if lag < 0 { "{gap} before" } else if lag > 0 { "{gap} after" } else { "just as" }
+    " the evidence becomes decisive."
+  </p>
 }
