@@ -18,14 +18,16 @@ pub type Move = start | pull(Size) | stop | name(Int) | deal(Puzzle)
 // The stitches that have come off are the first `off` of the puzzle's order.
 pub type Round { pub readonly puzzle: Puzzle, pub readonly off: Int, pub readonly phase: Phase }
   claim 0 <= @off <= @puzzle.order.size
+  claim if @phase == :ready { @off == 0 }
   claim every method { may_follow(old self, self) }
 
-// Stitches never return, a stop is final, and so is an answer. The only way out of a round is to
-// answer it, and the next one then starts from its beginning.
+// Stitches never return, a stop is final, and so is an answer. Once its thread has been pulled, the
+// only way out of a round is to answer it. The next one starts from its beginning.
 pub spec fn may_follow(earlier: Round, later: Round) -> Bool {
   is_same_suit = identical(later.puzzle, earlier.puzzle)
   match earlier.phase {
-    :ready => is_same_suit and later.off == earlier.off and later.phase is :ready | :unraveling
+    :ready => later.off == earlier.off
+      and (later.phase == :ready or (is_same_suit and later.phase == :unraveling))
     :unraveling => is_same_suit and later.off >= earlier.off and later.phase != :ready
     :stopped => is_same_suit and later.off == earlier.off and later.phase is :stopped | :named(_)
     :named(_) => identical(later, earlier) or (later.off == 0 and later.phase == :ready)
@@ -88,9 +90,12 @@ pub fn Round.name(edit self, suspect: Int) -> Bool {
   true
 }
 
+// Whether another suit may take this one's place.
+pub fn Round.can_deal(self) -> Bool { @phase is :ready | :named(_) }
+
 // A move that's out of turn does nothing.
 pub fn Round.play(edit self, take move: Move) {
-  claim if move is :deal(puzzle) and old @phase is :named(_) {
+  claim if move is :deal(puzzle) and old @phase is :ready | :named(_) {
     identical(@puzzle, puzzle) and @phase == :ready
   }
 
@@ -103,7 +108,7 @@ pub fn Round.play(edit self, take move: Move) {
     (:unraveling, :stop) => @phase == :stopped and @off == old @off
     (:unraveling | :stopped, :name(suspect)) => @off == old @off
       and @phase == if 0 <= suspect < @puzzle.suspects.size { :named(suspect) } else { old @phase }
-    (:named(_), :deal(_)) => @off == 0
+    (:ready | :named(_), :deal(_)) => @off == 0
     else => identical(self, old self)
   }
 
@@ -112,7 +117,7 @@ pub fn Round.play(edit self, take move: Move) {
     :pull(stitches) => @pull(stitches)
     :stop => @stop()
     :name(suspect) => _ = @name(suspect)
-    :deal(puzzle) => if @phase is :named(_) { self = Round(puzzle) }
+    :deal(puzzle) => if @can_deal() { self = Round(puzzle) }
   }
 }
 

@@ -42,7 +42,13 @@ test "a stopped thread stays stopped, and the first answer stands" {
   expect round.off == 10 and round.verdict() == :wrong
 }
 
-test "a suit can't be dealt until the one in the pen has been answered" {
+test "a suit whose thread hasn't been pulled can make way for another" {
+  var round = Round(deal(5))
+  round.play(:deal(deal(7)))
+  expect (round.puzzle.number, round.off) == (7, 0) and round.phase == :ready
+}
+
+test "once the thread is pulled, a suit can't be dealt until that one has been answered" {
   var round = pulled(204)
   for move in [Move.deal(deal(7)), :stop, :deal(deal(7)), :name(0)] {
     round.play(move)
