@@ -4,6 +4,7 @@ import widgets/toasts
 import ./controls { Controls }
 import ./current
 import ./game
+import ./journal { Journal }
 import ./keys
 import ./notebook { Notebook }
 import ./pen { Pen }
@@ -15,9 +16,12 @@ import ./timeline { Timeline }
 // No handler can put the wool back by making a round of its own.
 claim never uses Round.new except [current.first_round, Round.play]
 
+// Nor can one count an answer without saying whether a drill is under way.
+claim never uses Journal.add except [Journal.record]
+
 view Page() {
   <main class="dark" on.keydown={keys.press(event)}>
-    <header><h1>"Something in Sheep’s Clothing"</h1><Scoreboard/></header>
+    <header id="scoreboard"><h1>"Something in Sheep’s Clothing"</h1><Scoreboard/></header>
     <div class="yard">
       <section class="panel" aria-label="The pen">
         <Pen key={current.round.puzzle.number}/>

@@ -65,9 +65,13 @@ view Message() {
     <p>"Unravel it again if you like, but no more answers to it will count."</p>
   } else if current.round.phase == :ready {
     <h2>"That is not a sheep."</h2>
-    <p>
-      "Unravel it, and name who’s inside. A right answer earns a point for each stitch left on."
-    </p>
+    if game.drill is some(drill) {
+      <p>"Watch the {drill.part.name}, and name who’s inside. A drill’s points aren’t counted."</p>
+    } else {
+      <p>
+        "Unravel it, and name who’s inside. A right answer earns a point for each stitch left on."
+      </p>
+    }
   } else if current.round.phase == :unraveling {
     <h2>"Stop as early as you dare."</h2>
     <p>"You only get one stop. After that, take as long as you like to choose."</p>

@@ -1,3 +1,10 @@
+import test_tabs { css, wait }
+
+import ./player {
+  balls, last_pulled, name_suspect, next_suit, open_after_four_answers, open_suit, pull_exactly,
+  pull_until, start_drill, text,
+}
+
 fn drill_of(part: Part, put_aside: Number = 7) -> Drill {
   Drill(part, Round(puzzle.deal(put_aside)), none)
 }
@@ -48,4 +55,91 @@ test "a drill's outcome comes with its fifth answer, and a lucky one isn't sure"
   }
 
   expect drill.outcome() == 3
+}
+
+test "a dare that's put aside comes back and counts, but a drill's suit has been met"
+    with test_tabs {
+  set_time_limit(120s)
+  tab = open_suit(7)
+  start_drill(tab, "horns")
+  expect text(tab, "#drill, #score") == "Horns drill"
+  _ = pull_until(tab, 1)
+  name_suspect(tab, true)
+  expect text(tab, "#stake") == "893 not counted" and balls(tab)[..2] == ["lucky", "unanswered"]
+  tab.click("Dare a friend")
+  link = (tab.copied() else "").cut_last('/').1 else ""
+  expect link == "?suit={last_pulled(tab)}"
+
+  start_drill(tab, "ears")
+  expect text(tab, "#drill") == "Ears drill" and balls(tab)[0] == "unanswered"
+  tab.click("Leave the drill")
+  expect text(tab, "#drill, #score, #stake") == "This evening 0 | 900 stitches left"
+  pull_exactly(tab, 140)
+  tab.click("Bear")
+  expect text(tab, "#score, #stake") == "This evening 760 | +760 points"
+
+  tab.visit("/{link}")
+  expect tab.is_visible("You’ve met this one before.")
+  _ = pull_until(tab, 1)
+  name_suspect(tab, true)
+  expect text(tab, "#score") == "This evening 760" and text(tab, "#stake").ends_with("not counted")
+}
+
+test "a reload drops a drill, and deals the dare that it had put aside" with test_tabs {
+  tab = open_suit(7)
+  start_drill(tab, "tail")
+  _ = pull_until(tab, 1)
+  tab.reload()
+  expect text(tab, "#drill, #score") == "This evening 0"
+  _ = pull_until(tab, 1)
+  tab.click("Bear")
+  expect last_pulled(tab) == 7 and text(tab, "#stake").ends_with("points")
+}
+
+test "between the pull and the answer, no drill can be started or left" with test_tabs {
+  set_time_limit(120s)
+  tab = open_suit(7)
+  tab.click("Blind spots")
+  var buttons: List<Text> = Part.all.map(part => "Drill the {part.name}")
+  if each(false, true) {
+    tab.click("Drill the ears")
+    buttons.push("Leave the drill")
+  }
+
+  expect buttons.all(label => not tab.is_disabled(label))
+  _ = pull_until(tab, 1)
+  expect buttons.all(label => tab.is_disabled(label))
+  tab.click("Stop the thread")
+  expect buttons.all(label => tab.is_disabled(label))
+  name_suspect(tab, false)
+  expect buttons.all(label => not tab.is_disabled(label))
+  tab.click("Drill the tail")
+  expect text(tab, "#drill, #stake") == "Tail drill | 900 stitches left"
+}
+
+test "an evening's last answer counts after a whole drill, as if there'd been none" with test_tabs {
+  set_time_limit(120s)
+  tab = open_after_four_answers()
+  figures = ".scoreboard, .name, #reliance, #totals, .part-label, tbody tr"
+  before = text(tab, figures)
+  start_drill(tab, "back")
+  for is_right in [true, false, true, true, false] {
+    expect text(tab, "#nightfall") == ""
+    _ = pull_until(tab, 1)
+    name_suspect(tab, is_right)
+    expect text(tab, "#message p").ends_with("before the back would have settled it.")
+
+    // Comparing another suspect isn't a second answer.
+    name_suspect(tab, not is_right)
+    if balls(tab)[4] == "unanswered" { next_suit(tab) }
+  }
+
+  expect balls(tab) == ["lucky", "wrong", "lucky", "lucky", "wrong"]
+  expect text(tab, "#nightfall") == "Back drill over: 0 of 5 sure"
+  next_suit(tab)
+  tab.click("Anything showing")
+  expect text(tab, figures) == before
+  _ = pull_until(tab, 1)
+  tab.click("Bear")
+  expect text(tab, "#nightfall") == "Your best evening 2,393"
 }

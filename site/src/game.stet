@@ -4,8 +4,10 @@ import storage
 import widgets/dialog
 import widgets/toasts
 
+import ./anatomy { Part }
 import ./clues
 import ./current
+import ./drill { Drill }
 import ./journal { Clue, Entry, Journal }
 import ./puzzle { Number, Puzzle, rounds_per_evening }
 
@@ -32,6 +34,11 @@ pub var compared: Int? = none
 
 // Whether the latest answer went in the journal.
 pub var has_counted = false
+
+// The drill whose suit is in the pen. A finished one lasts until another suit is dealt.
+pub var drill: Drill? = none
+
+tested claim if @drill is some(drill) { drill.suits.last() == current.round.puzzle.number }
 
 pub fn first_puzzle() -> Puzzle {
   puzzle.deal(linked_number() else fresh_number(@history.entries.size))
@@ -69,14 +76,45 @@ fn start() {
 
   current.play(:start)
 
-  // Otherwise a reload would deal a linked suit again, when it can no longer count.
-  if linked_number() is not none { router.replace("/") }
+  // Otherwise a reload would deal a linked suit again, when it can no longer count. One that a drill
+  // has put aside still can.
+  if @drill is none and linked_number() is not none { router.replace("/") }
 }
 
 fn deal_next() {
-  current.play(:deal(puzzle.deal(fresh_number(@history.entries.size))))
+  if edit @drill is some(drill) and drill.outcome() is none {
+    put_in_pen(drill.deal(@history, Random.below(puzzle.number_limit)))
+  } else {
+    carry_on_evening()
+  }
+}
+
+fn carry_on_evening() {
+  number = @drill?.put_aside else fresh_number(@history.entries.size)
+  @drill = none
+  put_in_pen(puzzle.deal(number))
+}
+
+fn put_in_pen(take next: Puzzle) {
+  current.play(:deal(next))
   @wound = 0.0
   @compared = none
+}
+
+pub fn start_drill(part: Part) {
+  if not current.round.can_deal() { return }
+  @drill = Drill(part, current.round, @drill)
+  deal_next()
+  show_pen()
+}
+
+pub fn leave_drill() {
+  if current.round.can_deal() { carry_on_evening() }
+}
+
+// The scoreboard comes too, if there's room.
+fn show_pen() {
+  for id in ["scoreboard", "stage"] { Window.scroll_into_view(id) }
 }
 
 // The first suspect to be chosen is the answer, and any later one is only compared.
@@ -85,7 +123,9 @@ pub fn choose(suspect: Int) {
   was_open = current.round.can_name()
   current.play(:name(suspect))
   if was_open and Entry.of(current.round) is some(entry) {
-    @has_counted = @saved.change(it => it.add(entry))
+    if edit @drill is some(drill) { drill.note_answer(entry.verdict) }
+    under_way = @drill
+    @has_counted = @saved.change(it => it.record(entry, under_way))
     @compared = if is_culprit { clues.closest_rival(current.round.puzzle) } else { suspect }
   } else if current.round.verdict() is not none {
     @compared = if is_culprit { none } else { suspect }

@@ -3,6 +3,7 @@ import json { Json }
 
 import ./anatomy { Part }
 import ./clues
+import ./drill { Drill }
 import ./puzzle { Number, Puzzle, rounds_per_evening }
 import ./round { Round, Verdict }
 
@@ -134,6 +135,15 @@ pub fn Journal.add(edit self, entry: Entry) -> ignorable Bool {
   if @has(entry.number) or @pulls.count(pulled => pulled == entry.number) > 1 { return false }
   @entries.push(entry)
   true
+}
+
+// Takes in an answer, which was given in this drill if there is one. Returns whether it counted.
+pub fn Journal.record(edit self, entry: Entry, drill: Drill?) -> Bool {
+  claim result == (drill is none and (old self).would_count(entry.number))
+  claim @entries == if result { old @entries + [entry] } else { old @entries }
+  claim @pulls == old @pulls
+
+  drill is none and @add(entry)
 }
 
 // Gives each answer whose clue is unknown the one that has been found for it, if any.

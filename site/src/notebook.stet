@@ -6,6 +6,7 @@ import widgets/tabs
 import ./anatomy { Part }
 import ./blind_spots
 import ./body_map { BodyMap, Reading }
+import ./current
 import ./game
 import ./habits { Lens, Tally }
 import ./journal { Entry }
@@ -94,28 +95,45 @@ view PartTable(entries: [Entry], lens: Lens) {
   </data_table.Table>
 }
 
-data BlindSpotRow { part: Text, overlooked: Int, delay: Int? }
+data BlindSpotRow { part: Part, label: Text, overlooked: Int, delay: Int? }
 BlindSpotRow is fields.Fields
 
 view BlindSpotTable(entries: [Entry]) {
   live rows = Part.all.map(part => BlindSpotRow {
-    part: part.label,
+    part,
+    label: part.label,
     overlooked: blind_spots.times_overlooked(entries, part),
     delay: blind_spots.delay(entries, part),
   })
 
   live columns = [
-    data_table.column("part", "Part"),
+    data_table.column("label", "Part"),
     data_table.column("overlooked", "Overlooked", numeric: true),
     data_table.column("delay", "Delay", numeric: true),
+    data_table.actions_column("Drill"),
   ]
-  live table = data_table.table(@rows, row => row.part, @columns)
+  live table = data_table.table(@rows, row => row.label, @columns)
 
   <data_table.Table table={@table} label="Blind spots by part of the body" cards={false}>
     view cell(row, field) {
-      if field == "delay" and row.delay is none { "–" } else { "{@table.cell_text(row, field)}" }
+      match field {
+        "actions" => <DrillButton part={row.part}/>
+        "delay" if row.delay is none => "–"
+        else => "{@table.cell_text(row, field)}"
+      }
     }
   </data_table.Table>
+}
+
+view DrillButton(part: Part) {
+  <button
+    class="small"
+    aria-label="Drill the {part.name}"
+    disabled={not current.round.can_deal()}
+    on.click={game.start_drill(part)}
+  >
+    "Drill"
+  </button>
 }
 
 view Totals(tally: Tally, lag: Int) {

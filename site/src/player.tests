@@ -12,6 +12,7 @@ import ./anatomy { Part }
 import ./grid { Cell }
 import ./journal { Entry, Journal }
 import ./paint { Frame }
+import ./puzzle { Number }
 import ./round { Verdict }
 
 pub fn open_suit(number: Int) -> BrowserTab {
@@ -43,6 +44,10 @@ pub fn is_on_screen(box: BoundingBox, width: Int, height: Int) -> Bool {
 
 pub fn text(tab: BrowserTab, selector: Str) -> Text { tab.texts(css(selector)).join(" | ") }
 
+pub fn balls(tab: BrowserTab) -> List<Text> {
+  List.filled_by(5, i => tab.name_of(css(".scoreboard li:nth-child({i + 1})")))
+}
+
 pub fn stitches_off(tab: BrowserTab) -> Int {
   900 - (text(tab, "#stake strong").to_int() else panic("the stake isn't a number"))
 }
@@ -65,6 +70,31 @@ pub fn pull_exactly(tab: BrowserTab, stitches: Int) {
   while stitches_off(tab) < stitches { wait(16ms) }
 
   expect stitches_off(tab) == stitches
+}
+
+pub fn start_drill(tab: BrowserTab, part: Str) {
+  tab.click("Blind spots")
+  tab.click("Drill the {part}")
+}
+
+// The main button ignores a second press at first, so this waits that out.
+pub fn next_suit(tab: BrowserTab) {
+  tab.click("Next suit")
+  wait(500ms)
+}
+
+// The number of the suit whose thread was pulled last.
+pub fn last_pulled(tab: BrowserTab) -> Number {
+  saved = json.parse(tab.stored(:local, "journal") else "") catch _ { panic("it isn't JSON") }
+  pulls = saved.at("pulls").decode<List<Number>>() catch _ { panic("it has no pulls") }
+  pulls[pulls.size - 1]
+}
+
+// Names the culprit of the suit that was pulled last, or else the next suspect along.
+pub fn name_suspect(tab: BrowserTab, is_right: Bool) {
+  dealt = puzzle.deal(last_pulled(tab))
+  suspect = (dealt.lineup.culprit + if is_right { 0 } else { 1 }) % dealt.suspects.size
+  tab.click(dealt.suspects[suspect].animal.name())
 }
 
 pub fn cell_color(tab: BrowserTab, canvas: Str, frame: Frame, x: Int, y: Int) -> TestColor {

@@ -13,6 +13,11 @@ strong {
   font-variant-numeric: lining-nums;
 }
 
+#drill { color: var(--primary); font-weight: 700; }
+
+/* It's no taller than the balls, so that a drill leaves the pen as much room as an evening does. */
+button { height: 2em; min-height: 0; padding: 0 0.6em; font-size: inherit; }
+
 ol { display: flex; gap: 0.3em; margin: 0; padding: 0; list-style: none; }
 
 li {
@@ -48,3 +53,4 @@ li {
 }
 
 #nightfall strong { display: block; color: inherit; font-size: 2.4em; line-height: 1; }
+#nightfall.drill strong { font-size: 1.6em; }

@@ -1,13 +1,9 @@
-import test_tabs { BrowserTab, css, wait }
+import test_tabs { wait }
 
 import ./journal { Entry }
-import ./player { open_suit, pull_until, store_answers, text }
+import ./player { balls, open_suit, pull_until, store_answers, text }
 
 with test_tabs
-
-fn balls(tab: BrowserTab) -> List<Text> {
-  List.filled_by(5, i => tab.name_of(css(".scoreboard li:nth-child({i + 1})")))
-}
 
 test "five answers make an evening, and the next starts from nothing" {
   set_time_limit(120s)
