@@ -19,7 +19,7 @@ A right answer earns a point for each of the 900 stitches that's still on, lucky
 
 The notebook counts an answer toward every part that was showing, or toward its **latest clue** alone. That's the part that cleared the last suspect to be cleared before you stopped, even if the culprit lacks it. If one stitch cleared several, it goes by the first in the lineup. An answer has no clue if nobody had been cleared, but is still among the right answers and the totals. "You rely most on…" goes by the clues of right answers. Answers that were saved before clues were kept get theirs as the page opens, and the notebook says so if that takes a while.
 
-A wrong answer **overlooks** a part if the suspect you named had been cleared when the thread stopped. It's the part that the timeline gives for that suspect. Otherwise it was a fair guess, and the verdict says which. The notebook's "Blind spots" tab counts these for each part, in its table and on the map. Answers that were saved before this was kept overlook nothing. A part's **delay** is the median number of stitches by which you stopped after the decisive one, rounded down, over the sure answers that it settled. Your blind spot is the part that you've overlooked most. A tie goes to the longer delay, where even 0 is longer than none, and then to the first part from the horns to the tail, however the table is sorted.
+A wrong answer **overlooks** a part if the suspect you named had been cleared when the thread stopped. It's the part that the timeline gives for that suspect. Otherwise it was a fair guess, and the verdict says which. The notebook's "Blind spots" tab counts these for each part, in its table and on the map. Answers that were saved before this was kept overlook nothing. A part's **delay** is the median number of stitches by which you stopped after the decisive one, rounded down, over the sure answers that it settled. Your blind spot is the part that you've overlooked most. A tie goes to the longer delay, where even 0 is longer than none, and then to the first row.
 
 Five suits make an evening. They unravel from the hat, the socks, the tail and the nose, so that no part always shows first. Answers are kept in your browser. "Dare a friend" copies a link to the suit that you've just played. Only your first answer to a suit counts, and only if you've pulled its thread just once. So opening a link again gives you the wool back, but only for practice.
 

@@ -1,8 +1,8 @@
-import test_tabs { css, wait }
+import test_tabs { BrowserTab, css, wait }
 
 import ./player {
-  balls, last_pulled, name_suspect, next_suit, open_after_four_answers, open_suit, pull_exactly,
-  pull_until, start_drill, text,
+  balls, last_pulled, open_on_journal, name_suspect, next_suit, open_after_four_answers, open_suit,
+  pull_exactly, pull_until, start_drill, text,
 }
 
 fn drill_of(part: Part, put_aside: Number = 7) -> Drill {
@@ -57,6 +57,14 @@ test "a drill's outcome comes with its fifth answer, and a lucky one isn't sure"
   expect drill.outcome() == 3
 }
 
+// The rows under "Blind spots" that have anything in them.
+fn marked_rows(tab: BrowserTab) -> List<Text> {
+  tab.click("Blind spots")
+  rows = tab.texts(css("tbody tr"))
+  expect rows.size == 8
+  rows.filter(row => not row.ends_with(" 0 – – Drill"))
+}
+
 test "a dare that's put aside comes back and counts, but a drill's suit has been met"
     with test_tabs {
   set_time_limit(120s)
@@ -77,6 +85,7 @@ test "a dare that's put aside comes back and counts, but a drill's suit has been
   pull_exactly(tab, 140)
   tab.click("Bear")
   expect text(tab, "#score, #stake") == "This evening 760 | +760 points"
+  expect marked_rows(tab) == ["Tail 0 2 – Drill"]
 
   tab.visit("/{link}")
   expect tab.is_visible("You’ve met this one before.")
@@ -142,4 +151,111 @@ test "an evening's last answer counts after a whole drill, as if there'd been no
   _ = pull_until(tab, 1)
   tab.click("Bear")
   expect text(tab, "#nightfall") == "Your best evening 2,393"
+}
+
+test "a finished drill leaves its result in the notebook, and nothing else" with test_tabs {
+  set_time_limit(480s)
+  tab = open_suit(10)
+  pull_exactly(tab, 215)
+  tab.click("Wolf")
+  start_drill(tab, "neck")
+  for i, is_right in [true, false, true, false, true] {
+    if i > 0 { next_suit(tab) }
+    tab.click("Pull the thread")
+    wait(30s)
+    expect text(tab, "#stake") == "0 stitches left"
+    name_suspect(tab, is_right)
+    expect text(tab, "#message p").ends_with("after the neck had settled it.")
+  }
+
+  expect balls(tab) == ["sure", "wrong", "sure", "wrong", "sure"]
+  expect text(tab, ".scoreboard p, #nightfall") == "Neck drill | Neck drill over: 3 of 5 sure"
+  next_suit(tab)
+  expect text(tab, ".scoreboard p, #nightfall") == "This evening 685"
+  expect balls(tab)[..2] == ["sure", "unanswered"]
+  _ = pull_until(tab, 1)
+  expect puzzle.deal(last_pulled(tab)).edge == :socks
+  for _ in 0..2 {
+    expect marked_rows(tab) == ["Neck 0 – 3 of 5 sure Drill", "Tail 0 20 – Drill"]
+    expect tab.has_text(css("#totals"), "In all: 1 sure, 0 lucky and 0 wrong.")
+    tab.reload()
+  }
+}
+
+// Answers wrongly in the suit that's in the pen, and then in the next ones.
+fn miss(tab: BrowserTab, suits: Int) {
+  for i in 0..suits {
+    if i > 0 { next_suit(tab) }
+    _ = pull_until(tab, 1)
+    name_suspect(tab, false)
+  }
+}
+
+fn forget(tab: BrowserTab) {
+  tab.click("Forget my answers")
+  tab.click("Forget")
+}
+
+test "a drill's result can be forgotten with no other answer, and doesn't come back"
+    with test_tabs {
+  set_time_limit(120s)
+  tab = open_suit(7)
+  start_drill(tab, "legs")
+  miss(tab, 4)
+  expect not tab.is_visible("Forget my answers")
+  next_suit(tab)
+  miss(tab, 1)
+  expect marked_rows(tab) == ["Legs 0 – 0 of 5 sure Drill"]
+  forget(tab)
+  tab.press("1")
+  next_suit(tab)
+  tab.reload()
+  expect marked_rows(tab) == [] and not tab.is_visible("Forget my answers")
+}
+
+const two_results = `{"last_drills":[["ears",4],["legs",2]]}`
+
+test "a result replaces only its own part's, and only once the drill is finished" with test_tabs {
+  set_time_limit(120s)
+  (suits, legs) = each((4, "2"), (5, "0"))
+  tab = open_on_journal(two_results)
+  start_drill(tab, "legs")
+  miss(tab, suits)
+  tab.click("Leave the drill")
+  expect marked_rows(tab) == ["Ears 0 – 4 of 5 sure Drill", "Legs 0 – {legs} of 5 sure Drill"]
+}
+
+test "forgetting leaves a drill running, with its verdicts and the suit put aside" with test_tabs {
+  set_time_limit(120s)
+  tab = open_on_journal(two_results)
+  start_drill(tab, "legs")
+  miss(tab, 2)
+  forget(tab)
+  expect marked_rows(tab) == [] and balls(tab)[..3] == ["wrong", "wrong", "unanswered"]
+  next_suit(tab)
+  miss(tab, 3)
+  expect marked_rows(tab) == ["Legs 0 – 0 of 5 sure Drill"]
+  next_suit(tab)
+  _ = pull_until(tab, 1)
+  tab.click("Bear")
+  expect last_pulled(tab) == 7 and text(tab, "#score") == "This evening 893"
+}
+
+test "a drill in one tab loses nothing of an evening that's played in another" with test_tabs {
+  set_time_limit(120s)
+  (drilling, playing) = (open_suit(5), open_suit(7))
+  start_drill(drilling, "back")
+  miss(drilling, 4)
+  next_suit(drilling)
+  for tab in [drilling, playing] { tab.click("Pull the thread") }
+
+  wait(500ms)
+  for tab in each([drilling, playing], [playing, drilling]) { tab.press("1") }
+
+  expect text(drilling, "#stake").ends_with("not counted")
+  drilling.click("Leave the drill")
+  for tab in [drilling, playing] {
+    expect text(tab, "#score") == "This evening 893"
+    expect marked_rows(tab) == ["Back 0 – 0 of 5 sure Drill"]
+  }
 }

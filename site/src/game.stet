@@ -177,12 +177,12 @@ task report_damage {
 }
 
 pub live can_forget =
-  not @history.entries.is_empty() or @saved.is_unreadable or @damaged_copy.found is not none
+  not @history.entries.is_empty() or not @history.last_drills.is_empty() or @saved.is_unreadable or @damaged_copy.found is not none
 
 pub action ask_to_forget() {
   skip if running
 
-  detail = "Your scores and your map will be erased."
+  detail = "Your scores, your map and your drills’ results will be erased."
   if await dialog.confirm(
     "Forget your answers?",
     detail: detail,

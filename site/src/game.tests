@@ -8,6 +8,8 @@ with test_tabs
 
 const notice = "Your saved answers couldn’t be read, so the notebook starts again."
 
+const empty_journal = `{"entries":[],"pulls":[],"last_drills":[]}`
+
 fn all_stored(tab: BrowserTab) -> List<Text> {
   tab.stored_keys(:local).filter_map(key => tab.stored(:local, key))
 }
@@ -44,7 +46,7 @@ test "damaged text can be forgotten with no answer, before it's been copied or a
   if steps >= 2 { tab.reload() }
   tab.click("Forget my answers")
   tab.click("Forget")
-  expect all_stored(tab) == if steps == 0 { [] } else { [`{"entries":[],"pulls":[]}`] }
+  expect all_stored(tab) == if steps == 0 { [] } else { [empty_journal] }
   expect not tab.is_visible("Forget my answers") and not tab.is_visible(notice)
 }
 
@@ -123,5 +125,5 @@ test "after a yes to forgetting, only an empty journal is stored, whatever was t
   // Another tab may also put it back while the question is open.
   if each(false, true) { tab.store(:local, "journal", before) }
   tab.click("Forget")
-  expect all_stored(tab) == [`{"entries":[],"pulls":[]}`]
+  expect all_stored(tab) == [empty_journal]
 }

@@ -3,7 +3,7 @@ import json { Json }
 
 import ./anatomy { Part }
 import ./clues
-import ./drill { Drill }
+import ./drill { Drill, Outcome }
 import ./puzzle { Number, Puzzle, rounds_per_evening }
 import ./round { Round, Verdict }
 
@@ -95,6 +95,8 @@ pub type Journal {
   pub readonly entries: List<Entry> = [],
   // This has a puzzle's number once for each round in which its thread has been pulled.
   pulls: List<Int> = [],
+  // How each part's last finished drill went.
+  pub readonly last_drills: Map<Part, Outcome> = Map(),
 }
 
 pub Journal is Json
@@ -116,7 +118,7 @@ pub fn Journal.note_pull(edit self, number: Int) {
 
   // A suit's first pull leaves it able to count, and any later one spoils it for every tab.
   claim @would_count(number) == not (old self).has_met(number)
-  claim identical(@entries, old @entries)
+  claim identical(@entries, old @entries) and identical(@last_drills, old @last_drills)
   claim every other: Int {
     other == number
       or (@would_count(other) == (old self).would_count(other)
@@ -130,7 +132,7 @@ pub fn Journal.note_pull(edit self, number: Int) {
 pub fn Journal.add(edit self, entry: Entry) -> ignorable Bool {
   claim result == (old self).would_count(entry.number)
   claim @entries == if result { old @entries + [entry] } else { old @entries }
-  claim @pulls == old @pulls
+  claim @pulls == old @pulls and identical(@last_drills, old @last_drills)
 
   if @has(entry.number) or @pulls.count(pulled => pulled == entry.number) > 1 { return false }
   @entries.push(entry)
@@ -143,13 +145,25 @@ pub fn Journal.record(edit self, entry: Entry, drill: Drill?) -> Bool {
   claim @entries == if result { old @entries + [entry] } else { old @entries }
   claim @pulls == old @pulls
 
-  drill is none and @add(entry)
+  // Only a finished drill leaves a result, and only for its own part.
+  claim every part: Part {
+    @last_drills.get(part) == if drill is some(given) and given.part == part and given.outcome() is some(outcome) {
+      some(outcome)
+    } else {
+      (old @last_drills).get(part)
+    }
+  }
+
+  under_way = drill else return @add(entry)
+  if under_way.outcome() is some(outcome) { @last_drills[under_way.part] = outcome }
+  false
 }
 
 // Gives each answer whose clue is unknown the one that has been found for it, if any.
 pub fn Journal.with_clues(take self, found: Map<Entry, Clue>) -> Journal {
   // No answer is lost, and nothing changes but clues that were unknown.
   claim result.pulls == @pulls and result.entries.size == @entries.size
+  claim identical(result.last_drills, @last_drills)
   claim every i in 0..@entries.size {
     result.entries[i] == Entry { ..@entries[i], clue: result.entries[i].clue }
       and (@entries[i].lacks_clue() or result.entries[i].clue == @entries[i].clue)

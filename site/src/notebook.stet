@@ -7,6 +7,7 @@ import ./anatomy { Part }
 import ./blind_spots
 import ./body_map { BodyMap, Reading }
 import ./current
+import ./drill { Outcome }
 import ./game
 import ./habits { Lens, Tally }
 import ./journal { Entry }
@@ -95,7 +96,7 @@ view PartTable(entries: [Entry], lens: Lens) {
   </data_table.Table>
 }
 
-data BlindSpotRow { part: Part, label: Text, overlooked: Int, delay: Int? }
+data BlindSpotRow { part: Part, label: Text, overlooked: Int, delay: Int?, last_drill: Outcome? }
 BlindSpotRow is fields.Fields
 
 view BlindSpotTable(entries: [Entry]) {
@@ -104,13 +105,16 @@ view BlindSpotTable(entries: [Entry]) {
     label: part.label,
     overlooked: blind_spots.times_overlooked(entries, part),
     delay: blind_spots.delay(entries, part),
+    last_drill: game.history.last_drills.get(part),
   })
 
+  // The rows keep their order, which breaks ties, and a phone has no room for the sorting arrows.
   live columns = [
-    data_table.column("label", "Part"),
-    data_table.column("overlooked", "Overlooked", numeric: true),
-    data_table.column("delay", "Delay", numeric: true),
-    data_table.actions_column("Drill"),
+    data_table.column("label", "Part", sortable: false),
+    data_table.column("overlooked", "Overlooked", sortable: false, numeric: true),
+    data_table.column("delay", "Delay", sortable: false, numeric: true),
+    data_table.column("last_drill", "Last drill", sortable: false, numeric: true),
+    data_table.actions_column("Drill", width: 48),
   ]
   live table = data_table.table(@rows, row => row.label, @columns)
 
@@ -119,6 +123,11 @@ view BlindSpotTable(entries: [Entry]) {
       match field {
         "actions" => <DrillButton part={row.part}/>
         "delay" if row.delay is none => "–"
+        "last_drill" => if row.last_drill is some(outcome) {
+          {drill.in_words(outcome)}
+        } else {
+          "–"
+        }
         else => "{@table.cell_text(row, field)}"
       }
     }

@@ -44,8 +44,12 @@ test "answers are forgotten only after a yes" {
 
 test "in any window, each tab's table shows without scrolling sideways" {
   tab = open_after_four_answers()
+  saved = tab.stored(:local, "journal") else ""
+  tab.store(:local, "journal", saved.replace(`"last_drills":[]`, `"last_drills":[["neck",3]]`))
+  tab.click("Blind spots")
+  expect tab.is_visible("3 of 5 sure")
   tab.click(each("Anything showing", "Blind spots"))
-  for width in Set.of(window_sizes().map(size => size.0)) {
+  for width in Set.of(window_sizes().map(size => size.0) + [400, 401]) {
     tab.resize(width, 740)
     for selector in [".data-table", "[role=tablist]", "html"] {
       expect (width, selector, tab.overflows_horizontally(css(selector)))
