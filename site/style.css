@@ -34,6 +34,7 @@ main > header {
   justify-content: space-between;
   align-items: center;
   gap: 0.3rem 1rem;
+  scroll-margin-top: 1rem;
 }
 
 h1, h2, p { margin: 0; }

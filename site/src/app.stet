@@ -21,7 +21,10 @@ claim never uses Journal.add except [Journal.record]
 
 view Page() {
   <main class="dark" on.keydown={keys.press(event)}>
-    <header id="scoreboard"><h1>"Something in Sheep’s Clothing"</h1><Scoreboard/></header>
+    <header id="masthead" on.keydown={keys.leave_space_to_buttons(event)}>
+      <h1>"Something in Sheep’s Clothing"</h1>
+      <Scoreboard/>
+    </header>
     <div class="yard">
       <section class="panel" aria-label="The pen">
         <Pen key={current.round.puzzle.number}/>

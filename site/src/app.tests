@@ -1,9 +1,10 @@
 import test_tabs { BrowserTab, css, open_tab, wait }
 
+import ./anatomy { Part }
 import ./journal { Entry }
 import ./player {
-  is_on_screen, open_after_four_answers, open_suit, pull_until, stitches_off, store_answers, text,
-  window_sizes,
+  is_on_screen, open_after_four_answers, open_suit, pull_until, start_drill, stitches_off,
+  store_answers, text, window_sizes,
 }
 
 with test_tabs
@@ -183,6 +184,53 @@ test "in any window from 360 by 720 up, every suspect shows with the pen while t
   }
 
   expect tab.is_visible("Stop the thread") and too_tight == []
+}
+
+// Starts the drill again until its first suit has nine suspects.
+fn open_crowded_drill() -> BrowserTab {
+  tab = open_suit(7)
+  tab.resize(390, 800)
+  while tab.count(css(".name")) < 9 { start_drill(tab, "horns") }
+
+  tab
+}
+
+test "starting a drill brings the pen into view, and a phone then shows all nine suspects" {
+  set_time_limit(120s)
+  tab = open_crowded_drill()
+  expect count_cut_off(tab, 390, 800) == 0
+  expect is_on_screen(tab.bounding_box("Leave the drill"), 390, 800)
+  _ = pull_until(tab, 1)
+  expect tab.is_visible("Stop the thread") and count_cut_off(tab, 390, 800) == 0
+}
+
+test "in any window, a drill leaves the pen and the suspects as much room as an evening does" {
+  set_time_limit(240s)
+  (drilling, playing) = (open_crowded_drill(), open_suit(8))
+  store_high_scores(playing)
+  for tab in [drilling, playing] { _ = pull_until(tab, 1) }
+
+  for (width, height) in window_sizes() + [(360, 720), (390, 800), (600, 720), (768, 1024)] {
+    for tab in [drilling, playing] { tab.resize(width, height) }
+
+    (pen, usual) = (drilling.bounding_box(css("#stage")), playing.bounding_box(css("#stage")))
+    expect (width, height, pen.width == usual.width and pen.y <= usual.y) == (width, height, true)
+    expect width < 360 or height < 720 or count_cut_off(drilling, width, height) == 0
+    expect not drilling.overflows_horizontally(css("html"))
+  }
+}
+
+test "a double click on a drill's button doesn't press what then comes under the pointer" {
+  set_time_limit(120s)
+  tab = open_suit(7)
+  tab.resize(390, 720)
+  tab.click("Blind spots")
+  for part in Part.all {
+    // At the foot of the page, one of these is where the main button will be.
+    tab.scroll_by(css("tbody"), 0.0, 2000.0)
+    tab.double_click("Drill the {part.name}")
+    expect text(tab, "#drill, #message h2") == "{part.label} drill | That is not a sheep."
+  }
 }
 
 test "a window that's zoomed too far for that keeps a pen that can be read" {

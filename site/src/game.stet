@@ -105,16 +105,16 @@ pub fn start_drill(part: Part) {
   if not current.round.can_deal() { return }
   @drill = Drill(part, current.round, @drill)
   deal_next()
-  show_pen()
+
+  // If the drill's button kept the focus, the space bar would start another.
+  Window.focus("advance")
+
+  // The scoreboard comes into view too, if there's room.
+  for id in ["masthead", "stage"] { Window.scroll_into_view(id) }
 }
 
 pub fn leave_drill() {
   if current.round.can_deal() { carry_on_evening() }
-}
-
-// The scoreboard comes too, if there's room.
-fn show_pen() {
-  for id in ["scoreboard", "stage"] { Window.scroll_into_view(id) }
 }
 
 // The first suspect to be chosen is the answer, and any later one is only compared.

@@ -25,8 +25,8 @@ pub fn press(event: KeyEvent) {
   Window.scroll_into_view("stage")
 }
 
-// Below the pen, the space bar presses a button that has the focus. Panels and tables can have the
-// focus too, and from those it still reaches the game.
+// Above and below the pen, the space bar presses a button that has the focus. Panels and tables can
+// have the focus too, and from those it still reaches the game.
 pub fn leave_space_to_buttons(event: KeyEvent) {
   if event.key == " " and Window.find("button", "id").any(((_, has_focus)) => has_focus) {
     event.stop_propagation()

@@ -1,6 +1,6 @@
 import test_tabs { BrowserTab, css, wait }
 
-import ./player { open_after_four_answers, open_suit, pull_until, text, window_sizes }
+import ./player { open_after_four_answers, open_suit, pull_until, start_drill, text, window_sizes }
 
 with test_tabs
 
@@ -145,4 +145,29 @@ test "in any window, each key is printed on its button" {
     printed = tab.texts(css("button :is(small, kbd)")).join("")
     expect (width, height, printed) == (width, height, "Space bar{digits}")
   }
+}
+
+test "the space bar starts or leaves a drill from its button, and then pulls the thread" {
+  tab = open_suit(7)
+  tab.click("Blind spots")
+  tab.press_in("Drill the tail", "space")
+  expect text(tab, "#drill, #message h2") == "Tail drill | That is not a sheep."
+  if each(false, true) {
+    tab.press_in("Leave the drill", "space")
+    expect text(tab, "#drill, #message h2") == "That is not a sheep."
+  }
+
+  tab.press("space")
+  expect text(tab, "#message h2") == "Stop as early as you dare."
+}
+
+test "a key that's held down on a drill's button doesn't go on to pull the thread" {
+  tab = open_suit(7)
+  start_drill(tab, "tail")
+  tab.focus(each("Drill the ears", "Leave the drill"))
+  key = each("space", "enter")
+  tab.key_down(key)
+  expect_repeats_do_nothing(tab, [key])
+  tab.key_up(key)
+  expect not tab.is_visible("Tail drill") and tab.is_visible("Pull the thread")
 }
