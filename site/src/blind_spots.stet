@@ -15,6 +15,12 @@ pub fn delay(entries: [Entry], part: Part) -> Int? {
 
 // The part that's overlooked most. A tie goes to the longer delay, and then to the earlier part.
 pub fn worst(entries: [Entry]) -> Part? {
+  // No part is called the blind spot while another has been overlooked more often.
+  claim every other: Part {
+    entries.count(entry => entry.overlooked == other)
+      <= if result is some(part) { entries.count(entry => entry.overlooked == part) } else { 0 }
+  }
+
   // Having no delay counts as shorter than having one of 0.
   var found: Part? = none, most = (0, -1)
   for part in Part.all {

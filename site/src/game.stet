@@ -76,8 +76,8 @@ fn start() {
 
   current.play(:start)
 
-  // Otherwise a reload would deal a linked suit again, when it can no longer count. One that a drill
-  // has put aside still can.
+  // Otherwise a reload would deal a linked suit again, when it can no longer count. One that a
+  // drill has put aside still can.
   if @drill is none and linked_number() is not none { router.replace("/") }
 }
 
@@ -176,8 +176,10 @@ task report_damage {
   _ = await toasts.show_with_button(message, "OK", kind: :warning, duration: 0s)
 }
 
-pub live can_forget =
-  not @history.entries.is_empty() or not @history.last_drills.is_empty() or @saved.is_unreadable or @damaged_copy.found is not none
+pub live can_forget = not @history.entries.is_empty()
+  or not @history.last_drills.is_empty()
+  or @saved.is_unreadable
+  or @damaged_copy.found is not none
 
 pub action ask_to_forget() {
   skip if running

@@ -145,13 +145,19 @@ pub fn Journal.record(edit self, entry: Entry, drill: Drill?) -> Bool {
   claim @entries == if result { old @entries + [entry] } else { old @entries }
   claim @pulls == old @pulls
 
+  // No drill changes a counted answer, or the best evening.
+  claim if drill is not none {
+    identical(@entries, old @entries) and @best_evening() == (old self).best_evening()
+  }
+
   // Only a finished drill leaves a result, and only for its own part.
   claim every part: Part {
-    @last_drills.get(part) == if drill is some(given) and given.part == part and given.outcome() is some(outcome) {
-      some(outcome)
-    } else {
-      (old @last_drills).get(part)
-    }
+    @last_drills.get(part)
+      == if drill is some(given) and given.part == part and given.outcome() is some(outcome) {
+        some(outcome)
+      } else {
+        (old @last_drills).get(part)
+      }
   }
 
   under_way = drill else return @add(entry)
