@@ -19,7 +19,7 @@ A right answer earns a point for each of the 900 stitches that's still on, lucky
 
 The notebook counts an answer toward every part that was showing, or toward its **latest clue** alone. That's the part that cleared the last suspect to be cleared before you stopped, even if the culprit lacks it. If one stitch cleared several, it goes by the first in the lineup. An answer has no clue if nobody had been cleared, but is still among the right answers and the totals. "You rely most on…" goes by the clues of right answers. Answers that were saved before clues were kept get theirs as the page opens, and the notebook says so if that takes a while.
 
-A wrong answer **overlooks** a part if the suspect you named had been cleared when the thread stopped. It's the part that the timeline gives for that suspect. Otherwise it was a fair guess, and the verdict says which. The notebook's "Blind spots" tab counts these for each part, in its table and on the map. Answers that were saved before this was kept overlook nothing. A part's **delay** is the median number of stitches by which you stopped after the decisive one, rounded down, over the sure answers that it settled. Your blind spot is the part that you've overlooked most. A tie goes to the longer delay, where even 0 is longer than none, and then to the first row.
+A wrong answer **overlooks** a part if the suspect you named had been cleared when the thread stopped. It's the part that the timeline gives for that suspect. Otherwise it was a fair guess, and the verdict says which. The notebook's "Blind spots" tab counts these for each part, in its table and on the map. Answers that an older page saved overlook nothing. A part's **delay** is the median number of stitches by which you stopped after the decisive one, rounded down, over the sure answers that it settled. Your blind spot is the part that you've overlooked most. A tie goes to the longer delay, where even 0 is longer than none, and then to the first row.
 
 Five suits make an evening. They unravel from the hat, the socks, the tail and the nose, so that no part always shows first. Answers are kept in your browser. "Dare a friend" copies a link to the suit that you've just played. Only your first answer to a suit counts, and only if you've pulled its thread just once. So opening a link again gives you the wool back, but only for practice.
 
@@ -37,6 +37,7 @@ These are all meant.
 - **A suit that's pulled twice doesn't count,** even for a friend who reloads in the middle of a dare. The page can't see a pull in another browser, or one that couldn't be saved.
 - **A dropped suit is free.** A reload drops an unanswered suit, so the best evening can be made of easy suits alone.
 - **A lucky answer earns as much as a sure one.** A blind guess can earn 900, while a sure answer at the last stitch earns nothing.
+- **A tab that still has an older page open drops what it doesn't know** when it saves, which is what was overlooked and the drills' results.
 - **Matching is exact,** so the evidence can be decisive on one square, before most people would notice it.
 
 ## The rules that it keeps
@@ -49,16 +50,24 @@ Each rule in bold is proved, for every puzzle and round. The line under it says 
   - A number must always deal the same suit, since dares and saved answers go by it. The rest of that is only tested, against fingerprints of about 270 suits, with numbers of every length. Those cover the order, the lineup, the culprit and every suspect's parts.
 - **Stitches come off in a fixed order.** Every puzzle's order holds all of the suit's stitches, row by row from that puzzle's edge.
   - The order within a row, where the thread turns at each end, is only tested.
-- **Stitches never return during a round.** No move changes the order, lowers the count of stitches that are off, restarts a stopped thread or changes an answer. A stop takes hold at once, the answer is the suspect who was named, and dealing does nothing until there is one.
+- **Stitches never return during a round.** Once the thread is pulled, no move changes the order, lowers the count of stitches that are off, restarts a stopped thread or changes an answer. A stop takes hold at once, the answer is the suspect who was named, and dealing does nothing between the pull and the answer.
   - The compiler lets the page's handlers change the round only by those moves, as long as nothing is added to the few lines of current.stet. Those lines are only tested.
   - A round lasts only as long as its page. Opening a suit's link again starts another round, with all of the wool, which is why there's the next rule.
-- **An answer counts if, and only if, it's the first to its suit, and the journal has no second pull of that thread.** So if two tabs both pull a suit before either answers, neither counts.
+- **An answer counts if, and only if, it's outside a drill, it's the first to its suit, and the journal has no second pull of that thread.** So if two tabs both pull a suit before either answers, neither counts.
   - The compiler lets other files add to a journal only by that rule. That the page saves each pull and answer, empties the journal only after a yes, and shows "not counted" is only tested. The rule goes by what this browser has saved, as the limits above say.
 - **A right answer is lucky if, and only if, another suspect still matched everything uncovered.** A suspect matches just when it fills the same uncovered squares as the culprit, and the decisive stitch is the first after which no other does. Someone who names the only suspect that fits is never called wrong or lucky.
 - **A right answer earns the stitches that are left,** so an earlier one earns more. A wrong one earns nothing.
   - The sums behind the evenings and the map are only tested.
 - **An answer's clue is the part that cleared the last suspect to be cleared,** or the first of those in the lineup, and there's none just when nobody had been. It's always in a bare square that tells some suspect from the culprit, so it never comes from under the wool. A sure answer's clue is the part that settled it.
   - That's proved of the entry that's made for the journal. The notebook's counts and sentence, and the wording of the verdict, are only tested, on drawn suits and on both sides of each stitch that clears a suspect.
+- **Nothing that was still under the wool is called overlooked.** An answer overlooks a part just when the suspect who was named no longer matched. It's the part that cleared them, and is in a bare square that tells them from the culprit.
+  - That's proved of the entry that's made for the journal, and of the function that the verdict asks. The verdict's wording is only tested, on both sides of a stitch that clears a suspect.
+- **No part has been overlooked more often than the blind spot,** and there is one if anything has been overlooked.
+  - The delays, the ties, and what the table and the map show are only tested.
+- **Every suit of a drill is settled by that drill's part.** No suit comes twice, none had been met when it was drawn, and none is the one that was put aside. That one stays put aside when another drill takes over.
+  - It's only tested that the search for a suit ends, that the page puts the drill's suit in the pen, and that it brings back the one that was put aside.
+- **No drill's answer changes the counted answers, which make up the evening and the best.** It changes nothing in the journal but its own part's last drill, and that only as the fifth answer, to the number of the five that were sure. A pull changes no answer either.
+  - The compiler lets the page count an answer only through the method that this is proved of. That the page tells it of the drill under way is only tested.
 - **Giving older answers their clues loses no answer,** and changes nothing else in the journal.
   - That they get the clue that they would get today is only tested.
 - **The pen is painted from what's judged:** the culprit's squares under the stitches that are off, and wool for just the rest.
@@ -76,7 +85,7 @@ It's all in site/src.
 
 | Job | Files |
 |-|-|
-| The rules | lineup, round, puzzle, clues, journal, habits |
+| The rules | lineup, round, puzzle, clues, journal, habits, blind_spots, drill |
 | The shapes | grid, suit, anatomy, animal |
 | The state | current, game, keys |
 | Painting | paint, scenery, wool, unmasking |
