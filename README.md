@@ -23,7 +23,9 @@ A wrong answer **overlooks** a part if the suspect you named had been cleared wh
 
 Five suits make an evening. They unravel from the hat, the socks, the tail and the nose, so that no part always shows first. Answers are kept in your browser. "Dare a friend" copies a link to the suit that you've just played. Only your first answer to a suit counts, and only if you've pulled its thread just once. So opening a link again gives you the wool back, but only for practice.
 
-A **drill** is five different suits that one part settles, drawn at random from those that you haven't met. Start one from "Blind spots", or leave it, before the thread is pulled or after an answer. Starting one replaces any that's under way, and a reload drops it. Its points aren't counted, and all that the notebook keeps is how many of the five were sure, once the fifth is answered. Pulling a drill's suit is meeting it, so it can't score later. Afterwards the evening carries on, with the very suit that you put aside if you hadn't pulled it. A dare's link stays in the address meanwhile, so a reload brings that back too.
+If you reload between the pull and the answer, or close the page and open it later, your round **comes back** where it was. A stopped thread is still stopped, and the page welcomes you back. A running one runs on, and the time away costs no wool. Your answer is judged and counted as it would have been. A link still deals its own suit from the first stitch, even if it's that round's, and the round waits until you open the page without one. Pulling any other thread drops it, even a drill's, but "Forget my answers" doesn't. If the round couldn't be saved or can't be read, you get a fresh suit, and your answers are unharmed.
+
+A **drill** is five different suits that one part settles, drawn at random from those that you haven't met. Start one from "Blind spots", or leave it, before the thread is pulled or after an answer. Starting one replaces any that's under way, and a reload drops it, with its round. Its points aren't counted, and all that the notebook keeps is how many of the five were sure, once the fifth is answered. Pulling a drill's suit is meeting it, so it can't score later. Afterwards the evening carries on, with the very suit that you put aside if you hadn't pulled it. A dare's link stays in the address meanwhile, so a reload brings that back too.
 
 If the saved answers can't be read, the page says so at the top of the window until you pull the thread, and the notebook starts again. The browser keeps a copy of the damaged text, as `journal.unread`, until "Forget my answers", which erases every copy of the journal. That button shows whenever there's an answer, a drill's result or damaged text to erase. It leaves a drill that's under way running.
 
@@ -34,8 +36,9 @@ The space bar plays from anywhere but another button, which it presses. A held k
 These are all meant.
 
 - **"Forget my answers" also forgets which suits were seen.** So someone can look under the wool, forget, reopen the link and score.
-- **A suit that's pulled twice doesn't count,** even for a friend who reloads in the middle of a dare. The page can't see a pull in another browser, or one that couldn't be saved.
-- **A dropped suit is free.** A reload drops an unanswered suit, so the best evening can be made of easy suits alone.
+- **A suit that's pulled twice doesn't count,** even for a friend who opens a dare's link again in the middle of it, and pulls. A round that comes back isn't a second pull. The page can't see a pull in another browser, or one that couldn't be saved.
+- **Only one round is kept,** which is the last to be pulled in this browser, in any tab.
+- **A dropped suit is free.** A reload drops a suit that hasn't been pulled, and pulling a link's suit drops one that has. So the best evening can be made of easy suits alone.
 - **A lucky answer earns as much as a sure one.** A blind guess can earn 900, while a sure answer at the last stitch earns nothing.
 - **A tab that still has an older page open drops what it doesn't know** when it saves, which is what was overlooked and the drills' results.
 - **Matching is exact,** so the evidence can be decisive on one square, before most people would notice it.
