@@ -9,6 +9,10 @@
 .spread :global(tr) { --background: var(--card); --row-background: var(--card); }
 .spread :global(td) { height: auto; padding-block: 0.4rem; }
 
+/* A drill's cell has no room for padding, and cuts off what doesn't fit. */
+.spread :global(td:has(button)) { padding-inline: 0.1rem; }
+.spread :global(td button) { width: 100%; padding-inline: 0; outline-offset: -2px; }
+
 .note {
   min-height: 2.6rem;
   margin-block: 0.7rem 0.3rem;

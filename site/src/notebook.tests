@@ -58,6 +58,24 @@ test "in any window, each tab's table shows without scrolling sideways" {
   }
 }
 
+test "in any window, each drill's button is wholly inside its cell, which would cut it off" {
+  tab = open_suit(7)
+  tab.click("Blind spots")
+  for width in Set.of(window_sizes().map(size => size.0) + [390, 400, 401, 412, 900, 1280]) {
+    tab.resize(width, 740)
+    cells = tab.bounding_boxes(css("td:has(button)"))
+    var whole = 0
+    for i, box in tab.bounding_boxes(css("td button")) {
+      if box.width >= 44.0 and cells[i].x <= box.x <= cells[i].x + cells[i].width - box.width {
+        whole += 1
+      }
+    }
+
+    expect (width, whole) == (width, 8)
+    expect not tab.overflows_horizontally(css(".data-table, html"))
+  }
+}
+
 fn answer(tab: BrowserTab, number: Int, off: Int, suspect: Str) {
   tab.visit("/?suit={number}")
   tab.set_frame_rate(10)
