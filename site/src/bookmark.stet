@@ -1,0 +1,38 @@
+// Where an unanswered round has got to, which is all that it takes to bring it back.
+import json { Json }
+
+import ./puzzle { Number }
+import ./round { Round }
+
+// A suit has 900 stitches.
+type Off = Int where 0 <= it <= 900
+
+pub data Bookmark {
+  // Two tabs can each have a round of the same suit, and this tells them apart.
+  id: Text,
+  number: Number,
+  off: Off,
+  is_stopped: Bool,
+}
+
+pub Bookmark is Json { is_saved = true }
+
+// Gives none before the pull, and after the answer.
+pub fn Bookmark.of(round: Round, id: Str) -> Bookmark? {
+  claim (result is none) == (round.phase is :ready | :named(_))
+
+  if not round.can_name() { return none }
+  Bookmark { id, number: round.puzzle.number, off: round.off, is_stopped: round.phase == :stopped }
+}
+
+// Deals the suit again, and makes the moves that led here.
+pub fn Bookmark.resume(self) -> Round {
+  claim identical(result.puzzle, puzzle.deal(@number)) and result.off == @off
+  claim result.phase == if @is_stopped or result.intact() == 0 { :stopped } else { :unraveling }
+
+  var round = Round(puzzle.deal(@number))
+  round.start()
+  round.pull(@off)
+  if @is_stopped { round.stop() }
+  round
+}
