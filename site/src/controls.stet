@@ -3,6 +3,7 @@ import ./clues
 import ./current
 import ./game
 import ./round { Phase, Verdict }
+import ./shelf
 
 table button_label(phase: Phase) -> Str {
   :ready      => "Pull the thread"
@@ -76,7 +77,7 @@ view Message() {
     <h2>"Stop as early as you dare."</h2>
     <p>"You only get one stop. After that, take as long as you like to choose."</p>
   } else {
-    <h2>"So, who’s in there?"</h2>
+    <h2>if shelf.came_back_stopped { "Welcome back. " } "So, who’s in there?"</h2>
     <p>"Compare what’s showing with the suspects, and pick one."</p>
   }
 }

@@ -2,9 +2,10 @@
 // to go through `play`. Keep anything else out of this file, where it could replace the round.
 import ./game
 import ./round { Move, Round }
+import ./shelf
 
 pub var round = first_round()
 
-fn first_round() -> Round { Round(game.first_puzzle()) }
+fn first_round() -> Round { shelf.returned?.resume() else Round(game.first_puzzle()) }
 
 pub fn play(take move: Move) { @round.play(move) }

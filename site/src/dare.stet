@@ -1,7 +1,13 @@
-// A button that copies a link to a suit, so that a friend can try the same one.
+// A link to a suit, and a button that copies it, so that a friend can try the same one.
 import browser
 import icons { Icon }
+import router
 import widgets/toasts
+
+import ./puzzle { Number }
+
+// An address such as "?suit=5" deals that puzzle.
+pub fn linked_number() -> Number? { Number.of(try (try router.query("suit")).to_int()) }
 
 action copy_link(number: Int) {
   skip if running

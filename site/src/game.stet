@@ -7,9 +7,11 @@ import widgets/toasts
 import ./anatomy { Part }
 import ./clues
 import ./current
+import ./dare { linked_number }
 import ./drill { Drill }
 import ./journal { Clue, Entry, Journal }
 import ./puzzle { Number, Puzzle, rounds_per_evening }
+import ./shelf
 
 const journal_key = "journal"
 live saved = storage.slot(journal_key, Journal())
@@ -27,7 +29,7 @@ pub live history = @saved.value.with_clues(@found_clues)
 pub live evening = @history.evening(current.round.puzzle.number)
 
 // How many stitches' worth of thread has been wound, including part of the next.
-pub var wound = 0.0
+pub var wound = F64(shelf.returned?.off else 0)
 
 // After an answer, the pen shows where this innocent suspect differs from the culprit.
 pub var compared: Int? = none
@@ -44,9 +46,6 @@ pub fn first_puzzle() -> Puzzle {
   puzzle.deal(linked_number() else fresh_number(@history.entries.size))
 }
 
-// An address such as "?suit=5" deals that puzzle.
-fn linked_number() -> Number? { Number.of(try (try router.query("suit")).to_int()) }
-
 fn fresh_number(rounds_played: Int) -> Number {
   draw = Random.below(puzzle.number_limit / rounds_per_evening)
   draw * rounds_per_evening + rounds_played % rounds_per_evening
@@ -58,7 +57,7 @@ pub action advance() {
 
   match current.round.phase {
     :ready => start()
-    :unraveling | :stopped => current.play(:stop)
+    :unraveling | :stopped => stop()
     :named(_) => deal_next()
   }
 
@@ -75,10 +74,16 @@ fn start() {
   })
 
   current.play(:start)
+  shelf.begin(current.round, @drill)
 
-  // Otherwise a reload would deal a linked suit again, when it can no longer count. One that a
-  // drill has put aside still can.
+  // Otherwise a reload would deal a linked suit again, and not bring this round back. One that a
+  // drill has put aside should be dealt again.
   if @drill is none and linked_number() is not none { router.replace("/") }
+}
+
+fn stop() {
+  current.play(:stop)
+  shelf.update(current.round)
 }
 
 fn deal_next() {
@@ -123,6 +128,7 @@ pub fn choose(suspect: Int) {
   was_open = current.round.can_name()
   current.play(:name(suspect))
   if was_open and Entry.of(current.round) is some(entry) {
+    shelf.update(current.round)
     if edit @drill is some(drill) { drill.note_answer(entry.verdict) }
     under_way = @drill
     @has_counted = @saved.change(it => it.record(entry, under_way))
@@ -148,6 +154,7 @@ task unravel {
     @wound += seconds * stitches_per_second(current.round.off)
     due = @wound.to_int_clamped(current.round.off, current.round.puzzle.order.size)
     current.play(:pull(due - current.round.off))
+    shelf.update(current.round)
   }
 }
 

@@ -1,7 +1,7 @@
 import test_tabs { BrowserTab, css }
 
 import ./player {
-  is_on_screen, open_on_journal, open_suit, pull_exactly, pull_until, text, window_sizes,
+  is_on_screen, open_on_journal, open_suit, pull_exactly, pull_until, stop_at, text, window_sizes,
 }
 
 with test_tabs
@@ -42,11 +42,12 @@ test "damaged text can be forgotten with no answer, before it's been copied or a
   set_time_limit(120s)
   tab = open_on_journal(each(`{broken`, ""))
   steps = each(0..3)
-  if steps >= 1 { _ = pull_until(tab, 1) }
+  if steps >= 1 { stop_at(tab, 7) }
   if steps >= 2 { tab.reload() }
+  round = tab.stored(:local, "round") else ""
   tab.click("Forget my answers")
   tab.click("Forget")
-  expect all_stored(tab) == if steps == 0 { [] } else { [empty_journal] }
+  expect all_stored(tab) == if steps == 0 { [] } else { [empty_journal, round] }
   expect not tab.is_visible("Forget my answers") and not tab.is_visible(notice)
 }
 

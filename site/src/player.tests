@@ -72,6 +72,11 @@ pub fn pull_exactly(tab: BrowserTab, stitches: Int) {
   expect stitches_off(tab) == stitches
 }
 
+pub fn stop_at(tab: BrowserTab, stitches: Int) {
+  pull_exactly(tab, stitches)
+  tab.click("Stop the thread")
+}
+
 pub fn start_drill(tab: BrowserTab, part: Str) {
   tab.click("Blind spots")
   tab.click("Drill the {part}")
