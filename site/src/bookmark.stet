@@ -25,6 +25,22 @@ pub fn Bookmark.of(round: Round, id: Str) -> Bookmark? {
   Bookmark { id, number: round.puzzle.number, off: round.off, is_stopped: round.phase == :stopped }
 }
 
+// Moves on to where the round is, unless another tab has taken it further. Gives none once the
+// round has been answered.
+pub fn Bookmark.after(self, round: Round) -> Bookmark? {
+  claim (result is none) == (round.phase is :ready | :named(_))
+
+  // Saving never puts wool back, restarts a thread or changes the suit.
+  claim if result is some(later) {
+    (later.id, later.number) == (@id, @number)
+      and later.off == max(@off, round.off)
+      and later.is_stopped == (@is_stopped or round.phase == :stopped)
+  }
+
+  here = try Bookmark.of(round, @id)
+  Bookmark { ..self, off: max(@off, here.off), is_stopped: @is_stopped or here.is_stopped }
+}
+
 // Deals the suit again, and makes the moves that led here.
 pub fn Bookmark.resume(self) -> Round {
   claim identical(result.puzzle, puzzle.deal(@number)) and result.off == @off

@@ -29,7 +29,10 @@ pub live history = @saved.value.with_clues(@found_clues)
 pub live evening = @history.evening(current.round.puzzle.number)
 
 // How many stitches' worth of thread has been wound, including part of the next.
-pub var wound = F64(shelf.returned?.off else 0)
+pub live wound = max(@wound_here, F64(current.round.off))
+
+// This falls behind when a round comes back, or when another tab pulls its thread.
+var wound_here = 0.0
 
 // After an answer, the pen shows where this innocent suspect differs from the culprit.
 pub var compared: Int? = none
@@ -82,7 +85,22 @@ fn start() {
 }
 
 fn stop() {
+  catch_up()
   current.play(:stop)
+  shelf.update(current.round)
+}
+
+// A round can come back while its first tab is still open. The two then share one thread, or else
+// one could be used to look under the other's wool.
+live other_tabs = storage.watch(shelf.round_key, on.outside_change: catch_up())
+
+fn catch_up() {
+  if shelf.own() is some(furthest) {
+    current.play(:pull(max(furthest.off - current.round.off, 0)))
+    if furthest.is_stopped { current.play(:stop) }
+  }
+
+  // This mends a stop that another tab saved over before it had heard of it.
   shelf.update(current.round)
 }
 
@@ -102,7 +120,7 @@ fn carry_on_evening() {
 
 fn put_in_pen(take next: Puzzle) {
   current.play(:deal(next))
-  @wound = 0.0
+  @wound_here = 0.0
   @compared = none
 }
 
@@ -124,6 +142,7 @@ pub fn leave_drill() {
 
 // The first suspect to be chosen is the answer, and any later one is only compared.
 pub fn choose(suspect: Int) {
+  catch_up()
   is_culprit = suspect == current.round.puzzle.lineup.culprit
   was_open = current.round.can_name()
   current.play(:name(suspect))
@@ -151,9 +170,11 @@ task unravel {
     // A hidden tab gets no frames, and coming back to it shouldn't cost any wool.
     seconds = min(now - last_frame, 100.0) / 1000.0
     last_frame = now
-    @wound += seconds * stitches_per_second(current.round.off)
-    due = @wound.to_int_clamped(current.round.off, current.round.puzzle.order.size)
-    current.play(:pull(due - current.round.off))
+    catch_up()
+    off = current.round.off
+    @wound_here = max(@wound_here + seconds * stitches_per_second(off), F64(off))
+    due = @wound_here.to_int_clamped(off, current.round.puzzle.order.size)
+    current.play(:pull(due - off))
     shelf.update(current.round)
   }
 }

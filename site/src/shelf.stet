@@ -8,7 +8,7 @@ import ./dare
 import ./drill { Drill }
 import ./round { Round }
 
-const round_key = "round"
+pub const round_key = "round"
 
 // The round that came back as the page opened, if any.
 pub var returned: Bookmark? = if dare.linked_number() is none { kept() } else { none }
@@ -22,6 +22,12 @@ fn kept() -> Bookmark? {
   json.try_decode<Bookmark>(try Storage.get(:local, round_key))
 }
 
+// Where this tab's round has got to, in any tab that has it. Gives none once it has been dropped.
+pub fn own() -> Bookmark? {
+  bookmark = try kept()
+  if bookmark.id == @id { bookmark } else { none }
+}
+
 // Keeps the round that has just been pulled, in place of any other.
 pub fn begin(round: Round, drill: Drill?) {
   @id = page.uuid()
@@ -33,9 +39,9 @@ pub fn begin(round: Round, drill: Drill?) {
 // Notes where the round has got to, or drops it once it's answered. One that has been dropped for
 // another tab's stays dropped.
 pub fn update(round: Round) {
-  was = kept() else return
-  now = Bookmark.of(round, @id)
-  if was.id == @id and now != was { save(now) }
+  was = own() else return
+  now = was.after(round)
+  if now != was { save(now) }
 }
 
 fn save(bookmark: Bookmark?) {

@@ -219,3 +219,63 @@ test "in any window, the welcome leaves the pen, the main button and the suspect
       == (width, height, true)
   }
 }
+
+// Suit 7's thread is running in a hidden tab, and has come back in another.
+fn open_twice() -> (BrowserTab, BrowserTab) {
+  first = open_suit(7)
+  _ = pull_until(first, 1)
+  first.hide()
+  second = open_tab("/")
+  second.set_frame_rate(10)
+  (first, second)
+}
+
+test "a round that comes back in a second tab can't be used to look under the first one's wool" {
+  set_time_limit(120s)
+  (first, second) = open_twice()
+  wait(2s)
+  second.hide()
+  off = stitches_off(second)
+  first.show()
+  first.click("Bear")
+  expect off > 30
+    and text(first, "#score, #stake") == "This evening {900 - off} | +{900 - off} points"
+  second.show()
+  second.click("Bear")
+  expect text(second, "#score, #stake") == "This evening {900 - off} | {900 - off} not counted"
+}
+
+test "two tabs that have one round pull its thread at the usual pace, and a stop holds in both" {
+  set_time_limit(120s)
+  (first, second) = open_twice()
+  first.show()
+  wait(2s)
+  (stopping, other) = each((first, second), (second, first))
+  stopping.click("Stop the thread")
+  off = stitches_off(stopping)
+  wait(1s)
+  expect 35 <= off <= 39 and status(other) == "{900 - off} stitches left | So, who’s in there?"
+  other.click("Bear")
+  expect text(other, "#stake") == "+{900 - off} points"
+}
+
+test "a tab that hasn't heard how far its round has gone finds out before it moves" {
+  set_time_limit(120s)
+  tab = open_suit(7)
+  expect pull_until(tab, 1) == 7
+  further = (tab.stored(:local, "round") else "").replace(`"off":7`, `"off":300`)
+  tab.store(:local, "round", further, is_heard: false)
+  (control, stake) = each(("Stop the thread", "600 stitches left"), ("Bear", "+600 points"))
+  tab.click(control)
+  expect text(tab, "#stake") == stake
+}
+
+test "a stop that another tab saves over is saved again, and no wool comes back" {
+  tab = open_suit(7)
+  expect pull_until(tab, 1) == 7
+  running = (tab.stored(:local, "round") else "").replace(`"off":7`, `"off":8`)
+  tab.click("Stop the thread")
+  tab.store(:local, "round", running)
+  tab.reload()
+  expect status(tab) == "892 stitches left | {welcome}"
+}
