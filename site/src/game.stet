@@ -85,7 +85,7 @@ fn start() {
 }
 
 fn stop() {
-  catch_up()
+  prepare_to_move()
   current.play(:stop)
   shelf.update(current.round)
 }
@@ -96,12 +96,25 @@ live other_tabs = storage.watch(shelf.round_key, on.outside_change: catch_up())
 
 fn catch_up() {
   if shelf.own() is some(furthest) {
+    if furthest.off > current.round.off { shelf.give_up_lead() }
     current.play(:pull(max(furthest.off - current.round.off, 0)))
     if furthest.is_stopped { current.play(:stop) }
   }
 
   // This mends a stop that another tab saved over before it had heard of it.
   shelf.update(current.round)
+}
+
+fn prepare_to_move() {
+  catch_up()
+
+  // Once the round has been dropped, the tabs can't share its thread. It stays with the one that
+  // pulled it last, and going on in any other is a second pull.
+  if current.round.phase == :unraveling and not shelf.has_lead and shelf.own() is none {
+    number = current.round.puzzle.number
+    @saved.change(it => it.note_pull(number))
+    shelf.take_lead()
+  }
 }
 
 fn deal_next() {
@@ -142,7 +155,7 @@ pub fn leave_drill() {
 
 // The first suspect to be chosen is the answer, and any later one is only compared.
 pub fn choose(suspect: Int) {
-  catch_up()
+  prepare_to_move()
   is_culprit = suspect == current.round.puzzle.lineup.culprit
   was_open = current.round.can_name()
   current.play(:name(suspect))
@@ -170,7 +183,7 @@ task unravel {
     // A hidden tab gets no frames, and coming back to it shouldn't cost any wool.
     seconds = min(now - last_frame, 100.0) / 1000.0
     last_frame = now
-    catch_up()
+    prepare_to_move()
     off = current.round.off
     @wound_here = max(@wound_here + seconds * stitches_per_second(off), F64(off))
     due = @wound_here.to_int_clamped(off, current.round.puzzle.order.size)

@@ -16,6 +16,13 @@ pub var returned: Bookmark? = if dare.linked_number() is none { kept() } else { 
 // The id of the last round that this tab pulled, or was given back.
 var id = @returned?.id else Text()
 
+// Whether this tab was the last to move its round on. Another may have the same round.
+pub var has_lead = false
+
+pub fn take_lead() { @has_lead = true }
+
+pub fn give_up_lead() { @has_lead = false }
+
 pub live came_back_stopped = @returned?.id == @id and @returned?.is_stopped == true
 
 fn kept() -> Bookmark? {
@@ -45,6 +52,7 @@ pub fn update(round: Round) {
 }
 
 fn save(bookmark: Bookmark?) {
+  take_lead()
   if bookmark is some(latest) and Storage.set(:local, round_key, json.encode(latest)) { return }
 
   // If a save fails, what's there is out of date, and would give wool back.

@@ -279,3 +279,35 @@ test "a stop that another tab saves over is saved again, and no wool comes back"
   tab.reload()
   expect status(tab) == "892 stitches left | {welcome}"
 }
+
+test "once a third tab drops a round that two have, it counts only if the one behind stays still" {
+  set_time_limit(120s)
+  (behind, leading) = open_twice()
+  wait(1s)
+  leading.hide()
+  _ = pull_until(open_suit(5), 1)
+  peeks = each(false, true)
+  if peeks {
+    behind.show()
+    wait(500ms)
+  }
+
+  leading.show()
+  wait(500ms)
+  leading.click("Bear")
+  expect text(leading, "#stake").ends_with(if peeks { "not counted" } else { "points" })
+}
+
+test "a running round that has come back runs on and counts, even if nothing more can be saved" {
+  set_time_limit(120s)
+  tab = open_suit(7)
+  off = pull_until(tab, 1)
+  tab.set_storage_full(true)
+  tab.reload()
+  wait(1s)
+  left = 900 - stitches_off(tab)
+  expect left < 890 - off and tab.is_visible("Stop the thread")
+  tab.set_storage_full(false)
+  tab.click("Bear")
+  expect text(tab, "#score, #stake") == "This evening {left} | +{left} points"
+}
