@@ -135,6 +135,7 @@ fn put_in_pen(take next: Puzzle) {
   current.play(:deal(next))
   @wound_here = 0.0
   @compared = none
+  @has_returned_to_damage = false
 }
 
 pub fn start_drill(part: Part) {
@@ -209,9 +210,13 @@ task find_old_clues {
   @found_clues = found
 }
 
+// A round that comes back is past its pull, so its notice waits for the thread to stop.
+var has_returned_to_damage = shelf.returned is not none and @saved.is_unreadable
+
 // Stopping this takes the toast away, so it never covers a suit that's unraveling.
 task report_damage {
-  run while @saved.is_unreadable and current.round.phase == :ready
+  run while (@saved.is_unreadable and current.round.phase == :ready)
+    or (@has_returned_to_damage and current.round.phase != :unraveling)
 
   message = "Your saved answers couldn’t be read, so the notebook starts again."
   _ = await toasts.show_with_button(message, "OK", kind: :warning, duration: 0s)
@@ -238,6 +243,7 @@ pub action ask_to_forget() {
 
 fn forget() {
   @saved.set(Journal())
+  @has_returned_to_damage = false
 
   // Text that can't be read is still there if that save changed nothing, or if it failed.
   if @saved.is_unreadable { _ = Storage.set(:local, journal_key, none) }

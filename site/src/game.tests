@@ -1,7 +1,8 @@
 import test_tabs { BrowserTab, css }
 
 import ./player {
-  is_on_screen, open_on_journal, open_suit, pull_exactly, pull_until, stop_at, text, window_sizes,
+  is_on_screen, next_suit, open_on_journal, open_suit, pull_exactly, pull_until, stop_at, text,
+  window_sizes,
 }
 
 with test_tabs
@@ -112,6 +113,29 @@ test "the notice doesn't cover the pen while the thread runs, even if nothing ca
   tab.set_storage_full(each(false, true))
   expect tab.is_visible(notice)
   _ = pull_until(tab, 1)
+  expect not tab.is_visible(notice)
+}
+
+test "a round that comes back to a damaged journal gets the notice once its thread has stopped" {
+  set_time_limit(120s)
+  tab = open_suit(7)
+  _ = pull_until(tab, 1)
+  tab.store(:local, "journal", `{broken`)
+  tab.reload()
+  expect tab.is_visible("Stop the thread") and not tab.is_visible(notice)
+  if each(false, true) {
+    tab.click("Stop the thread")
+    expect tab.is_visible(notice)
+    tab.reload()
+    expect tab.is_visible(notice)
+    tab.click("Forget my answers")
+    tab.click("Forget")
+  } else {
+    tab.press("1")
+    expect tab.is_visible(notice)
+    next_suit(tab)
+  }
+
   expect not tab.is_visible(notice)
 }
 
