@@ -8,6 +8,7 @@ import ./journal { Journal }
 import ./keys
 import ./notebook { Notebook }
 import ./pen { Pen }
+import ./puzzle { Puzzle }
 import ./round { Round }
 import ./scoreboard { Nightfall, Scoreboard }
 import ./suspects { Suspects }
@@ -18,6 +19,12 @@ claim never uses Round.new except [current.first_round, Round.play]
 
 // Nor can one count an answer without saying whether a drill is under way.
 claim never uses Journal.add except [Journal.record]
+
+// A round that comes back adds nothing to the evening or the notebook until a suspect is chosen.
+claim never uses Journal.record except [game.choose]
+
+// Every suit is dealt from its number, so a bookmark needs no more than that.
+claim never uses Puzzle.of except [puzzle.deal]
 
 view Page() {
   <main class="dark" on.keydown={keys.press(event)}>

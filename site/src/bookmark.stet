@@ -52,3 +52,20 @@ pub fn Bookmark.resume(self) -> Round {
   if @is_stopped { round.stop() }
   round
 }
+
+// A round that comes back is the same suit, with the same suspects in the same places, the same
+// wool and the same thread.
+pub proof fn comes_back_the_same(round: Round, id: Str) {
+  require round.can_name() and identical(round.puzzle, puzzle.deal(round.puzzle.number))
+  claim Bookmark.of(round, id) is some(bookmark) and identical(bookmark.resume(), round)
+}
+
+// That holds however many times the bookmark was moved on in between.
+pub proof fn keeps_up(earlier: Round, later: Round, id: Str) {
+  require earlier.can_name() and later.can_name() and round.may_follow(earlier, later)
+  claim Bookmark.of(earlier, id)?.after(later) == Bookmark.of(later, id)
+}
+
+pub proof fn reads_back(bookmark: Bookmark) {
+  claim json.try_decode<Bookmark>(json.encode(bookmark)) == bookmark
+}

@@ -77,7 +77,9 @@ view Message() {
     <h2>"Stop as early as you dare."</h2>
     <p>"You only get one stop. After that, take as long as you like to choose."</p>
   } else {
-    <h2>if shelf.came_back_stopped { "Welcome back. " } "So, who’s in there?"</h2>
+    <h2>
+      if shelf.came_back_stopped { "Welcome back. " } "So, who’s in there?"
+    </h2>
     <p>"Compare what’s showing with the suspects, and pick one."</p>
   }
 }

@@ -6,6 +6,10 @@ import ./shelf
 
 pub var round = first_round()
 
-fn first_round() -> Round { shelf.returned?.resume() else Round(game.first_puzzle()) }
+fn first_round() -> Round {
+  claim never uses Storage.set
+
+  shelf.returned?.resume() else Round(game.first_puzzle())
+}
 
 pub fn play(take move: Move) { @round.play(move) }

@@ -19,6 +19,7 @@ pub type Move = start | pull(Size) | stop | name(Int) | deal(Puzzle)
 pub type Round { pub readonly puzzle: Puzzle, pub readonly off: Int, pub readonly phase: Phase }
   claim 0 <= @off <= @puzzle.order.size
   claim if @phase == :ready { @off == 0 }
+  claim if @phase == :unraveling { @off < @puzzle.order.size }
   claim every method { may_follow(old self, self) }
 
 // Stitches never return, a stop is final, and so is an answer. Once its thread has been pulled, the
@@ -66,7 +67,7 @@ pub fn Round.pull(edit self, stitches: Size) {
 
   if @phase != :unraveling { return }
   @off += min(stitches, @intact())
-  if @intact() == 0 { @phase = :stopped }
+  if @off == @puzzle.order.size { @phase = :stopped }
 }
 
 // A thread that has been stopped can't be pulled again.

@@ -52,6 +52,9 @@ pub fn update(round: Round) {
 }
 
 fn save(bookmark: Bookmark?) {
+  // Keeping a round never touches the answers.
+  claim before Storage.set(_, key, _) { key == "round" }
+
   take_lead()
   if bookmark is some(latest) and Storage.set(:local, round_key, json.encode(latest)) { return }
 
