@@ -25,9 +25,11 @@ Five suits make an evening. They unravel from the hat, the socks, the tail and t
 
 If you reload between the pull and the answer, or close the page and open it later, your round **comes back** where it was. A stopped thread is still stopped, and the page welcomes you back. A running one runs on, and the time away costs no wool. Your answer is judged and counted as it would have been. A link still deals its own suit from the first stitch, even if it's that round's, and the round waits until you open the page without one. Pulling any other thread drops it, even a drill's, but "Forget my answers" doesn't. If the round couldn't be saved or can't be read, you get a fresh suit, and your answers are unharmed.
 
+A round can also come back while its first tab is still open. The two then share one thread, so wool that comes off in one is off in both, a stop holds in both, and the first answer counts. If a third tab drops that round while it's running, it stays with the tab that pulled it last, and going on in the other is a second pull.
+
 A **drill** is five different suits that one part settles, drawn at random from those that you haven't met. Start one from "Blind spots", or leave it, before the thread is pulled or after an answer. Starting one replaces any that's under way, and a reload drops it, with its round. Its points aren't counted, and all that the notebook keeps is how many of the five were sure, once the fifth is answered. Pulling a drill's suit is meeting it, so it can't score later. Afterwards the evening carries on, with the very suit that you put aside if you hadn't pulled it. A dare's link stays in the address meanwhile, so a reload brings that back too.
 
-If the saved answers can't be read, the page says so at the top of the window until you pull the thread, and the notebook starts again. The browser keeps a copy of the damaged text, as `journal.unread`, until "Forget my answers", which erases every copy of the journal. That button shows whenever there's an answer, a drill's result or damaged text to erase. It leaves a drill that's under way running.
+If the saved answers can't be read, the page says so at the top of the window until you pull the thread, and the notebook starts again. If a round has come back, it says so once that thread has stopped. The browser keeps a copy of the damaged text, as `journal.unread`, until "Forget my answers", which erases every copy of the journal. That button shows whenever there's an answer, a drill's result or damaged text to erase. It leaves a drill that's under way running.
 
 The space bar plays from anywhere but another button, which it presses. A held key or a double click counts once, and the main button ignores a second press within 0.4 seconds. The thread waits while its tab is hidden. The pen and the main button fit together in any window from 320 by 320 pixels up. From 360 by 720 up, all of the suspects show with them while the thread runs, and in a smaller window you may have to scroll to some.
 
@@ -36,11 +38,11 @@ The space bar plays from anywhere but another button, which it presses. A held k
 These are all meant.
 
 - **"Forget my answers" also forgets which suits were seen.** So someone can look under the wool, forget, reopen the link and score.
-- **A suit that's pulled twice doesn't count,** even for a friend who opens a dare's link again in the middle of it, and pulls. A round that comes back isn't a second pull. The page can't see a pull in another browser, or one that couldn't be saved.
-- **Only one round is kept,** which is the last to be pulled in this browser, in any tab.
+- **A suit that's pulled twice doesn't count,** even for a friend who opens a dare's link again in the middle of it, and pulls. A round that comes back isn't a second pull. The page can't see a pull in another browser, or one that couldn't be saved. Nor can a tab that the browser has frozen see what became of its round, if that came back elsewhere and has since been dropped.
+- **Only one round is kept,** which is the last to be pulled in this browser, in any tab. A browser that crashes may lose its last minute of saves, and then bring back an earlier stitch, or no round.
 - **A dropped suit is free.** A reload drops a suit that hasn't been pulled, and pulling a link's suit drops one that has. So the best evening can be made of easy suits alone.
 - **A lucky answer earns as much as a sure one.** A blind guess can earn 900, while a sure answer at the last stitch earns nothing.
-- **A tab that still has an older page open drops what it doesn't know** when it saves, which is what was overlooked and the drills' results.
+- **A tab that still has an older page open drops what it doesn't know** when it saves, which is what was overlooked and the drills' results. It neither keeps its own round nor drops the one that's kept.
 - **Matching is exact,** so the evidence can be decisive on one square, before most people would notice it.
 
 ## The rules that it keeps
@@ -55,7 +57,11 @@ Each rule in bold is proved, for every puzzle and round. The line under it says 
   - The order within a row, where the thread turns at each end, is only tested.
 - **Stitches never return during a round.** Once the thread is pulled, no move changes the order, lowers the count of stitches that are off, restarts a stopped thread or changes an answer. A stop takes hold at once, the answer is the suspect who was named, and dealing does nothing between the pull and the answer.
   - The compiler lets the page's handlers change the round only by those moves, as long as nothing is added to the few lines of current.stet. Those lines are only tested.
-  - A round lasts only as long as its page. Opening a suit's link again starts another round, with all of the wool, which is why there's the next rule.
+  - A reload carries on the same round, by the next rule. Opening a suit's link again starts another, with all of the wool, which is why not every answer counts.
+- **A round that comes back is the same suit, with the same suspects in the same places,** the same stitches off, and its thread stopped or running as it was. So its answer gets the same verdict and points. Moving its bookmark on never puts wool back or restarts the thread.
+  - That's proved from the round to its bookmark, to the saved text and back. That the page saves each stitch and the stop, which round it keeps, when it brings one back, and that two tabs share a thread are only tested.
+- **Only choosing a suspect records an answer,** so coming back adds nothing to the evening or the notebook. Bringing a round back saves nothing, and keeping one writes only to its own place in the browser.
+  - That the evening and the notebook show just what they did before the reload is only tested.
 - **An answer counts if, and only if, it's outside a drill, it's the first to its suit, and the journal has no second pull of that thread.** So if two tabs both pull a suit before either answers, neither counts.
   - The compiler lets other files add to a journal only by that rule. That the page saves each pull and answer, empties the journal only after a yes, and shows "not counted" is only tested. The rule goes by what this browser has saved, as the limits above say.
 - **A right answer is lucky if, and only if, another suspect still matched everything uncovered.** A suspect matches just when it fills the same uncovered squares as the culprit, and the decisive stitch is the first after which no other does. Someone who names the only suspect that fits is never called wrong or lucky.
@@ -88,9 +94,9 @@ It's all in site/src.
 
 | Job | Files |
 |-|-|
-| The rules | lineup, round, puzzle, clues, journal, habits, blind_spots, drill |
+| The rules | lineup, round, bookmark, puzzle, clues, journal, habits, blind_spots, drill |
 | The shapes | grid, suit, anatomy, animal |
-| The state | current, game, keys |
+| The state | current, game, shelf, keys |
 | Painting | paint, scenery, wool, unmasking |
 | The views | app, pen, controls, suspects, scoreboard, timeline, notebook, body_map, dare |
 
