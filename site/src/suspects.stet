@@ -76,6 +76,7 @@ view Portrait(suspect: Int) {
   }
 
   task mark_uncovered {
+    run while @context is not none
     restart on current.round.off
 
     if @context is some(context) {

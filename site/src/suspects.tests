@@ -50,3 +50,13 @@ test "the orange patch ends at the very stitch that the thread has reached" {
   pull_exactly(tab, 12)
   expect cells_colored(tab, "#portrait-0", frame, cells, orange) == cells[..4 * 12]
 }
+
+test "a round that comes back has its orange patch, whether its thread is stopped or running" {
+  set_time_limit(120s)
+  cells = deal(5).order[..20].flat_map(stitch => stitch.cells())
+  tab = open_suit(5)
+  pull_exactly(tab, 12)
+  if each(false, true) { tab.click("Stop the thread") }
+  tab.reload()
+  expect cells_colored(tab, "#portrait-0", frame, cells, orange) == cells[..4 * 12]
+}
