@@ -61,7 +61,7 @@ Each rule in bold is proved, for every puzzle and round. The line under it says 
 - **A round that comes back is the same suit, with the same suspects in the same places,** the same stitches off, and its thread stopped or running as it was. So its answer gets the same verdict and points. Moving its bookmark on never puts wool back or restarts the thread.
   - That's proved from the round to its bookmark, to the saved text and back. That the page saves each stitch and the stop, which round it keeps, when it brings one back, and that two tabs share a thread are only tested.
 - **Only choosing a suspect records an answer,** so coming back adds nothing to the evening or the notebook. Bringing a round back saves nothing, and keeping one writes only to its own place in the browser.
-  - That the evening and the notebook show just what they did before the reload is only tested.
+  - It's only tested that nothing but a click or a digit chooses one, and that the evening and the notebook show just what they did before the reload.
 - **An answer counts if, and only if, it's outside a drill, it's the first to its suit, and the journal has no second pull of that thread.** So if two tabs both pull a suit before either answers, neither counts.
   - The compiler lets other files add to a journal only by that rule. That the page saves each pull and answer, empties the journal only after a yes, and shows "not counted" is only tested. The rule goes by what this browser has saved, as the limits above say.
 - **A right answer is lucky if, and only if, another suspect still matched everything uncovered.** A suspect matches just when it fills the same uncovered squares as the culprit, and the decisive stitch is the first after which no other does. Someone who names the only suspect that fits is never called wrong or lucky.
