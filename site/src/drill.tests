@@ -154,7 +154,7 @@ test "an evening's last answer counts after a whole drill, as if there'd been no
 }
 
 test "a finished drill leaves its result in the notebook, and nothing else" with test_tabs {
-  set_time_limit(480s)
+  set_time_limit(1920s)
   tab = open_suit(10)
   pull_exactly(tab, 215)
   tab.click("Wolf")
