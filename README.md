@@ -47,44 +47,44 @@ These are all meant.
 
 ## The rules that it keeps
 
-Each rule in bold is proved, for every puzzle and round. The line under it says where the proof stops.
+Each rule in bold is proved, for every suit and round. Any line under it says where the proof stops.
 
-- **Exactly one suspect matches the hidden silhouette.** Each suspect is judged by its own animal's shape, and a lineup in which the culprit has a double can't be made.
-  - It's only tested that dealing succeeds, and that every animal fits inside the suit, and has a shape and a name of its own. A deal that did have a double would stop with an error.
-- **A suit's draws start from its own number,** however large.
-  - A number must always deal the same suit, since dares and saved answers go by it. The rest of that is only tested, against fingerprints of about 270 suits, with numbers of every length. Those cover the order, the lineup, the culprit and every suspect's parts.
-- **Stitches come off in a fixed order.** Every puzzle's order holds all of the suit's stitches, row by row from that puzzle's edge.
-  - The order within a row, where the thread turns at each end, is only tested.
-- **Stitches never return during a round.** Once the thread is pulled, no move changes the order, lowers the count of stitches that are off, restarts a stopped thread or changes an answer. A stop takes hold at once, the answer is the suspect who was named, and dealing does nothing between the pull and the answer.
-  - The compiler lets the page's handlers change the round only by those moves, as long as nothing is added to the few lines of current.stet. Those lines are only tested.
-  - A reload carries on the same round, by the next rule. Opening a suit's link again starts another, with all of the wool, which is why not every answer counts.
-- **A round that comes back is the same suit, with the same suspects in the same places,** the same stitches off, and its thread stopped or running as it was. So its answer gets the same verdict and points. Moving its bookmark on never puts wool back or restarts the thread.
-  - That's proved from the round to its bookmark, to the saved text and back. That the page saves each stitch and the stop, which round it keeps, when it brings one back, and that two tabs share a thread are only tested.
-- **Only choosing a suspect records an answer,** so coming back adds nothing to the evening or the notebook. Bringing a round back saves nothing, and keeping one writes only to its own place in the browser.
-  - It's only tested that nothing but a click or a digit chooses one, and that the evening and the notebook show just what they did before the reload.
-- **An answer counts if, and only if, it's outside a drill, it's the first to its suit, and the journal has no second pull of that thread.** So if two tabs both pull a suit before either answers, neither counts.
-  - The compiler lets other files add to a journal only by that rule. That the page saves each pull and answer, empties the journal only after a yes, and shows "not counted" is only tested. The rule goes by what this browser has saved, as the limits above say.
-- **A right answer is lucky if, and only if, another suspect still matched everything uncovered.** A suspect matches just when it fills the same uncovered squares as the culprit, and the decisive stitch is the first after which no other does. Someone who names the only suspect that fits is never called wrong or lucky.
+They all share one gap. The proofs cover what the page works out. What it then shows, in words, figures and pictures, is only tested, and so are its clock, buttons, keys and links. Saving isn't proved either, so no rule here promises that an answer stays saved. If two windows save at the same moment, one can wipe out the other's answer, as [REVIEWS.md](REVIEWS.md) shows.
+
+- **Exactly one suspect matches the hidden silhouette.** Each suspect is judged by its own animal's shape.
+  - It's only tested that every animal fits inside the suit, and has a shape and a name of its own. Each deal checks that the culprit has no double, and would stop with an error if it had.
+- **A suit's random draws start from its own number,** however large.
+  - The whole rule is that a number always deals the same suit, even after an update, since dares, saved answers and a kept round go by it. The rest of that is only tested, on about 270 suits with numbers of every length.
+- **Stitches come off in a fixed order.** It takes in every stitch, row by row from the edge where that suit starts.
+  - The order within a row is only tested.
+- **Stitches never return during a round.** Once the thread is pulled, no move puts wool back, changes the order, restarts a stopped thread or changes an answer. A stop takes hold at once, the answer is the suspect who was named, and no other suit can be dealt before it.
+  - That's proved of one round in one open page, which can change it only by those moves, through a few tested lines in current.stet. Opening the suit's link again starts another round, with all of the wool. A crash, or a page that the Back button restores, can also show an earlier stitch.
+- **A round that comes back is the same suit, with the same suspects in the same places,** the same stitches off, and its thread stopped or running as it was. So its answer gets the same verdict and points. Updating the kept round never puts wool back or restarts the thread.
+  - That's proved of turning a round into text, and reading it back. It's only tested that the page saves each stitch and the stop, that it brings back the right round, and that two tabs share a thread. Whether the answer counts is the next rule.
+- **An answer counts if, and only if, it's outside a drill, it's the first to its suit, and no second pull of that thread has been noted.**
+  - When the page notes a pull is only tested, and it can wrongly note a second one for a round that has come back (REVIEWS.md).
+- **Only choosing a suspect records an answer,** so a round that comes back adds nothing to the evening or the notebook until then. The round itself is saved apart from the answers.
+  - It's only tested that coming back takes nothing away from them, that only a click or a digit chooses a suspect, and that "Forget my answers" waits for a yes.
+- **A right answer is lucky if, and only if, another suspect still matched everything uncovered.** A suspect matches when it fills just the same uncovered squares as the culprit. The decisive stitch is the first after which no other suspect does. Someone who names the only suspect that fits is never called wrong or lucky.
 - **A right answer earns the stitches that are left,** so an earlier one earns more. A wrong one earns nothing.
-  - The sums behind the evenings and the map are only tested.
-- **An answer's clue is the part that cleared the last suspect to be cleared,** or the first of those in the lineup, and there's none just when nobody had been. It's always in a bare square that tells some suspect from the culprit, so it never comes from under the wool. A sure answer's clue is the part that settled it.
-  - That's proved of the entry that's made for the journal. The notebook's counts and sentence, and the wording of the verdict, are only tested, on drawn suits and on both sides of each stitch that clears a suspect.
-- **Nothing that was still under the wool is called overlooked.** An answer overlooks a part just when the suspect who was named no longer matched. It's the part that cleared them, and is in a bare square that tells them from the culprit.
-  - That's proved of the entry that's made for the journal, and of the function that the verdict asks. The verdict's wording is only tested, on both sides of a stitch that clears a suspect.
+  - Adding them up into evenings, and finding the best one, are only tested.
+- **An answer's clue is the part that cleared the last suspect to be cleared.** If one stitch cleared several, it goes by the first in the lineup, and there's no clue just when nobody had been cleared. A clue never comes from under the wool, and a sure answer's is the part that settled it.
+  - The notebook's counts, and its choice of the part that you rely on most, are only tested.
+- **Nothing that was still under the wool is called overlooked.** An answer overlooks a part just when the suspect who was named no longer matched. It's the part that cleared them.
 - **No part has been overlooked more often than the blind spot,** and there is one if anything has been overlooked.
-  - The delays, the ties, and what the table and the map show are only tested.
+  - The delays and the ties are only tested.
 - **Every suit of a drill is settled by that drill's part.** No suit comes twice, none had been met when it was drawn, and none is the one that was put aside. That one stays put aside when another drill takes over.
-  - It's only tested that the search for a suit ends, that the page puts the drill's suit in the pen, and that it brings back the one that was put aside.
-- **No drill's answer changes the counted answers, which make up the evening and the best.** It changes nothing in the journal but its own part's last drill, and that only as the fifth answer, to the number of the five that were sure. A pull changes no answer either.
-  - The compiler lets the page count an answer only through the method that this is proved of. That the page tells it of the drill under way is only tested.
-- **Giving older answers their clues loses no answer,** and changes nothing else in the journal.
+  - It's only tested that the search for a suit ends, that the page puts that suit in the pen, and that it brings back the one that was put aside.
+- **No drill's answer changes your counted answers, your evening or your best.** Only the fifth changes anything in the notebook, which is that part's last drill, to the number of the five that were sure. Noting a pull changes no answer either.
+  - That the page treats an answer as a drill's while one is under way is only tested.
+- **Giving older answers their clues loses no answer,** and changes nothing else.
   - That they get the clue that they would get today is only tested.
 - **The pen is painted from what's judged:** the culprit's squares under the stitches that are off, and wool for just the rest.
-  - That's proved of what `draw_suit` hands to the painters. That it gets the current round, and the painting itself, are tested by reading back every square near the thread and a sample of the others. The portraits, their orange patch and the unmasked culprit are only tested, also by their pixels.
-- **What follows an answer goes by the very stitch where you stopped.** That covers who's stamped "Still matched", which strands are rivals, and the verdict, points, timing and parts that are recorded. The stitch and the part that clear each suspect are proved too.
-  - The order in which the parts appeared is only tested, at every stitch of four suits. That the page shows the stamps and strands is tested on both sides of two stitches that clear a suspect.
+  - That's proved of which squares and stitches are chosen for painting. The painting itself is only tested, by its pixels, as are the portraits and the unmasked culprit.
+- **An answer is judged at the very stitch where you stopped.** That covers its verdict and points, who still matched, which parts were showing, and how far the stop was from the decisive stitch. The stitch and the part that clear each suspect are proved too.
+  - The order in which the parts appeared is only tested.
 
-The rest of what the page shows is only tested, as are its clock, buttons, keys, links, saving and forgetting. The tests include double clicks, held keys, a hidden tab, two tabs at once and windows of 80 sizes.
+The tests include double clicks, held keys, a hidden tab, two tabs at once and windows of 80 sizes.
 
 The proofs are about calls that finish. Indexes, arithmetic and `require` lines that aren't proved are checked as the page runs.
 
