@@ -37,3 +37,41 @@ README.md's limits allow the first two, but a player could be hurt by them.
 - The Drill buttons, by eye, at 320 and 1280 pixels. Nothing scrolled sideways at 320, 412 or 900.
 
 I tried no other browser, and no real phone.
+
+## 2027-01-08, a second look, at 0b0ad0d
+
+I played the released page in headless Chromium, and looked where the review above didn't. Two more bugs turned up. The code is as it was then, so bugs 1 and 2 are still open, and I didn't try them again.
+
+### Bugs
+
+**3. A stopped dare doesn't come back, if another window's thread was running when it was pulled.**
+
+- *Input:* with nothing saved, open `/?suit=7` and `/?suit=10` in two windows that are both in view. Pull suit 7, and leave it running. About a second later, pull suit 10 and stop it. Reload suit 10's window.
+- *Right answer:* suit 10 is back, stopped, and can count. The ticket says that "pulling another suit's thread drops" the earlier round, and README.md that the kept round "is the last to be pulled in this browser, in any tab".
+- *What it did:* in 8 tries of 80, the reload brought back suit 7, running, with no warning. Suit 10's round was gone. Its link then said "You’ve met this one before.", and the Wolf gave "896 not counted", so the dare can never score.
+- It depends on timing, so try it a few dozen times. With suit 7 stopped first, suit 10 was the kept round in all 25 tries. Unlike bug 1, the windows have different rounds, and it's the round that's lost, before any answer.
+
+**4. The pen and the portraits stay blank after the browser resets its graphics.**
+
+- *Input:* open `/?suit=10`, pull the thread, and stop it. Then have the browser restart its graphics process, as it does when that crashes or the system ends it. I sent the DevTools command `Browser.crashGpuProcess`. The page lives on, and every canvas gets `contextlost` and then `contextrestored`.
+- *Right answer:* the pictures come back. SPEC.md has the suspects "pictured beside the pen", and the player may take "as long as you like to think".
+- *What it did:* the pen, all six portraits and the body map went blank. They were still blank after 30 seconds and a resize, while the page said "Compare what’s showing with the suspects, and pick one." An answer still counts, though it can only be a guess. If the reset comes before the pull, or while the thread runs, the wool is drawn again as it unravels, but the portraits stay empty, and the silhouette is nearly black on a dark panel.
+- It happened in 7 tries of 7, with accelerated canvases and without, and in a hidden tab too. A reload mends it, but nothing says so, and in a drill that costs the drill. I forced the reset, so I can't say how often players meet one.
+
+### For the owner to decide
+
+- **A tab with an older page can lose whole answers, which isn't what README.md's limit says.** Keep suit 7 open in the page of f0c3b26, from before blind spots. In today's page, name the Soft-pawed Camel at about 30 in suit 40218. Then play suit 7 in the old tab. It showed "+892 points" and "Your changes couldn't be saved on this device.", and after a reload the evening had 0. Nothing that was overlooked was dropped. The pages of d6c6012 and 58577ad also saved nothing, and that of ca38810 saved its answer. Should the limit say to reload such a tab before playing?
+- **A glance at the page in a second tab can spoil a running round.** Pull suit 7, and open `/` in a new tab, where it runs on for a moment. In that tab go to `/?suit=8`, play it, and close the tab. The first tab runs on without a word, and then the Bear gives "850 not counted", in two tries of two. No wool had come back. README.md's rule about a third tab allows it, though it takes only two. Should the page say so before the answer?
+- **A slow double click spends the stop.** Two clicks on "Pull the thread", 0.45 seconds apart and marked as a double click, stopped it at stitch 6. README.md gives the 0.4 seconds, but also says that a double click counts once, and systems often allow 0.5. Should the main button go by the system's double click too, as the suspects do?
+- **In a high-contrast theme, the timeline has no strands,** and the map's key has no colors. The figures beside them still show. Does that matter?
+
+### What else I tried, and found right
+
+- The notebook and the scoreboard, after each of 80 answers, against a model that goes only by the timeline's words. The evening, the best, the totals, the latest clues, what's relied on, the overlooked counts, the delays and the blind spot all agreed. That took in suits 0 and 999999999, and stops at 0 and 900.
+- Answers that were saved by real builds of those four older pages. Each kept its points and had its clue, and suit 987654324 had the same suspects in all of them.
+- A double tap or click on each Drill button, in seven windows. In 14 windows, the dialog's "Forget" never came under the button that opens it.
+- Back to a page after an answer, or a Forget, in a later one. It showed the right evening, and brought no forgotten answer back.
+- A French keyboard's digits with Shift, a digit with Alt or Meta, a digit that has no suspect, and the space bar under the dialog.
+- Sorting the notebook's table, the link that "Dare a friend" copies, and a round that comes back on a site without HTTPS.
+
+I tried no other browser, and no real phone.
