@@ -2,7 +2,7 @@
 // late, so both can act on what's out of date, and the later save of a key wins.
 import test_tabs { BrowserTab, open_blank_tab, wait }
 
-import ./player { pull_until, stitches_off, text }
+import ./player { name_suspect, next_suit, pull_until, start_drill, stitches_off, text }
 
 with test_tabs
 
@@ -62,4 +62,61 @@ test "an answer stays when the round's other window hears that it's over before 
     tab.reload()
     expect text(tab, "#score") == "This evening {points}"
   }
+}
+
+// Everything that a window can do that saves something.
+type Deed = run_on | stop | reload | pull | pull_suit_7 | answer | pull_in_drill | finish_drill
+
+// Brings a window to where one more step will do the deed.
+fn get_ready(tab: BrowserTab, deed: Deed) {
+  go_to(tab, if deed == :pull_suit_7 { "/?suit=7" } else { "/?suit=10" })
+  if deed is :pull_in_drill | :finish_drill { start_drill(tab, "tail") }
+  if deed is :pull | :pull_suit_7 | :pull_in_drill { return }
+  _ = pull_until(tab, 1)
+  if deed != :finish_drill { return }
+  for _ in 0..4 {
+    tab.press("1")
+    next_suit(tab)
+    _ = pull_until(tab, 1)
+  }
+}
+
+fn carry_out(tab: BrowserTab, deed: Deed) {
+  match deed {
+    :run_on => wait(300ms)
+    :stop => tab.click("Stop the thread")
+    :reload => tab.reload()
+    :pull | :pull_suit_7 | :pull_in_drill => tab.click("Pull the thread")
+    :answer | :finish_drill => name_suspect(tab, true)
+  }
+}
+
+fn points_shown(tab: BrowserTab) -> Int {
+  if text(tab, "#stake").ends_with("points") { 900 - stitches_off(tab) } else { 0 }
+}
+
+test "a counted answer stays, whatever another window does at that moment" {
+  set_time_limit(240s)
+  deed = each(Deed.all)
+  var windows = Windows()
+  Windows { first, second, .. } = copy windows
+  get_ready(second, deed)
+  windows.exchange(second)
+  go_to(first, "/?suit=7")
+  _ = pull_until(first, 1)
+  windows.exchange(first)
+
+  first.click("Bear")
+  carry_out(second, deed)
+  total = points_shown(first) + points_shown(second)
+  expect points_shown(first) > 0 and (points_shown(second) > 0) == (deed == :answer)
+
+  // Neither page is still there to put anything right.
+  for tab in [first, second] { go_to(tab, "/?suit=5") }
+
+  windows.exchange(if deed == :answer { each(first, second) } else { second })
+  for tab in [first, second] { expect text(tab, "#score strong") == total.with_commas() }
+
+  first.reload()
+  expect text(first, "#score strong") == total.with_commas()
 }
