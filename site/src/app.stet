@@ -9,6 +9,7 @@ import ./keys
 import ./notebook { Notebook }
 import ./pen { Pen }
 import ./puzzle { Puzzle }
+import ./receipts
 import ./round { Round }
 import ./scoreboard { Nightfall, Scoreboard }
 import ./suspects { Suspects }
@@ -22,6 +23,7 @@ claim never uses Journal.add except [Journal.record]
 
 // A round that comes back adds nothing to the evening or the notebook until a suspect is chosen.
 claim never uses Journal.record except [game.choose]
+claim never uses receipts.write except [game.choose]
 
 // Every suit is dealt from its number, so a bookmark needs no more than that.
 claim never uses Puzzle.of except [puzzle.deal]

@@ -11,6 +11,7 @@ import ./dare { linked_number }
 import ./drill { Drill }
 import ./journal { Clue, Entry, Journal }
 import ./puzzle { Number, Puzzle, rounds_per_evening }
+import ./receipts
 import ./shelf
 
 const journal_key = "journal"
@@ -25,8 +26,26 @@ fn any_text(text: Str) -> Text? { Text(text) }
 // save of their own might land on top of an answer from another tab.
 var found_clues = Map<Entry, Clue>()
 
-pub live history = @saved.value.with_clues(@found_clues)
+pub live history = restored(@saved.value, receipts.all).with_clues(@found_clues)
 pub live evening = @history.evening(current.round.puzzle.number)
+
+fn restored(take saved: Journal, copies: [Entry]) -> Journal {
+  var whole = saved
+  whole.restore(copies)
+  whole
+}
+
+// Changes the journal, once any answers that another window has saved over are back in it.
+fn save<R: Owned>(change: pure fn(edit Journal) -> R) -> R {
+  copies = receipts.read()
+  outcome = @saved.change(it => {
+    it.restore(copies)
+    change(edit it)
+  })
+
+  receipts.keep_latest(@saved.value.entries)
+  outcome
+}
 
 // How many stitches' worth of thread has been wound, including part of the next.
 pub live wound = max(@wound_here, F64(current.round.off))
@@ -71,7 +90,7 @@ pub action advance() {
 fn start() {
   number = current.round.puzzle.number
   found = @found_clues
-  @saved.change(it => {
+  save(it => {
     it = it.with_clues(found)
     it.note_pull(number)
   })
@@ -112,7 +131,7 @@ fn prepare_to_move() {
   // pulled it last, and going on in any other is a second pull.
   if current.round.phase == :unraveling and not shelf.has_lead and shelf.own() is none {
     number = current.round.puzzle.number
-    @saved.change(it => it.note_pull(number))
+    save(it => it.note_pull(number))
     shelf.take_lead()
   }
 }
@@ -164,7 +183,8 @@ pub fn choose(suspect: Int) {
     shelf.update(current.round)
     if edit @drill is some(drill) { drill.note_answer(entry.verdict) }
     under_way = @drill
-    @has_counted = @saved.change(it => it.record(entry, under_way))
+    @has_counted = save(it => it.record(entry, under_way))
+    if @has_counted { receipts.write(entry) }
     @compared = if is_culprit { clues.closest_rival(current.round.puzzle) } else { suspect }
   } else if current.round.verdict() is not none {
     @compared = if is_culprit { none } else { suspect }
@@ -242,6 +262,7 @@ pub action ask_to_forget() {
 }
 
 fn forget() {
+  receipts.keep_latest([])
   @saved.set(Journal())
   @has_returned_to_damage = false
 

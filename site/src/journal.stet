@@ -90,7 +90,8 @@ pub fn Entry.find_clue(self) -> Clue {
 
 pub fn Entry.lacks_clue(self) -> Bool { @clue == :unknown }
 
-// Other files can't write these fields, so an answer can only get in through `add`.
+// Other files can't write these fields, so an answer can only get in through `add`, or back in
+// through `restore`.
 pub type Journal {
   pub readonly entries: List<Entry> = [],
   // This has a puzzle's number once for each round in which its thread has been pulled.
@@ -163,6 +164,32 @@ pub fn Journal.record(edit self, entry: Entry, drill: Drill?) -> Bool {
   under_way = drill else return @add(entry)
   if under_way.outcome() is some(outcome) { @last_drills[under_way.part] = outcome }
   false
+}
+
+// Puts back the answers that another window has saved over. Every such save leaves something, so a
+// journal with nothing in it has been forgotten or couldn't be read, and stays empty.
+pub fn Journal.restore(edit self, receipts: [Entry]) {
+  spec was_blank = (old self).is_blank()
+  claim if was_blank { identical(self, old self) }
+  claim was_blank or every receipt in receipts { @has(receipt.number) }
+
+  // No answer is lost or changed, none is made up, and no suit scores twice.
+  claim @entries.size >= old @entries.size and @entries[..old @entries.size] == old @entries
+  claim every later in old @entries.size..@entries.size {
+    receipts.has(@entries[later])
+      and every earlier in 0..later { @entries[earlier].number != @entries[later].number }
+  }
+
+  claim @pulls == old @pulls and identical(@last_drills, old @last_drills)
+
+  if @is_blank() { return }
+  for receipt in receipts {
+    if not @has(receipt.number) { @entries.push(receipt) }
+  }
+}
+
+fn Journal.is_blank(self) -> Bool {
+  @entries.is_empty() and @pulls.is_empty() and @last_drills.is_empty()
 }
 
 // Gives each answer whose clue is unknown the one that has been found for it, if any.

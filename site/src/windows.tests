@@ -2,7 +2,7 @@
 // late, so both can act on what's out of date, and the later save of a key wins.
 import test_tabs { BrowserTab, open_blank_tab, wait }
 
-import ./player { name_suspect, next_suit, pull_until, start_drill, stitches_off, text }
+import ./player { next_suit, pull_until, start_drill, stitches_off, text }
 
 with test_tabs
 
@@ -87,7 +87,8 @@ fn carry_out(tab: BrowserTab, deed: Deed) {
     :stop => tab.click("Stop the thread")
     :reload => tab.reload()
     :pull | :pull_suit_7 | :pull_in_drill => tab.click("Pull the thread")
-    :answer | :finish_drill => name_suspect(tab, true)
+    :answer => tab.click("Wolf")
+    :finish_drill => tab.press("1")
   }
 }
 
