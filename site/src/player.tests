@@ -60,10 +60,16 @@ pub fn pull_until(tab: BrowserTab, stitches: Int) -> Int {
   stitches_off(tab)
 }
 
-// Leaves the thread running, with exactly this many stitches off. A slow frame can take up to six,
-// so the last few come at the full frame rate.
+// Leaves the thread running, with exactly this many stitches off.
 pub fn pull_exactly(tab: BrowserTab, stitches: Int) {
-  _ = pull_until(tab, stitches - 30)
+  tab.click("Pull the thread")
+  run_on_to(tab, stitches)
+}
+
+// A slow frame can take up to six stitches, so the last few come at the full frame rate.
+pub fn run_on_to(tab: BrowserTab, stitches: Int) {
+  while stitches_off(tab) < stitches - 30 { wait(500ms) }
+
   while stitches_off(tab) < stitches - 5 { wait(100ms) }
 
   tab.set_frame_rate(60)

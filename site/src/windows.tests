@@ -2,7 +2,7 @@
 // late, so both can act on what's out of date, and the later save of a key wins.
 import test_tabs { BrowserTab, open_blank_tab, wait }
 
-import ./player { next_suit, pull_until, start_drill, stitches_off, text }
+import ./player { next_suit, pull_until, run_on_to, start_drill, stitches_off, text }
 
 with test_tabs
 
@@ -120,4 +120,33 @@ test "a counted answer stays, whatever another window does at that moment" {
 
   first.reload()
   expect text(first, "#score strong") == total.with_commas()
+}
+
+test "a stopped dare comes back though an earlier thread ran on, and both rounds count" {
+  set_time_limit(120s)
+  var windows = Windows()
+  Windows { first, second, .. } = copy windows
+  go_to(first, "/?suit=7")
+  _ = pull_until(first, 1)
+  windows.exchange(first)
+  go_to(second, "/?suit=10")
+  second.click("Pull the thread")
+  wait(200ms)
+  windows.exchange(first)
+
+  first.hide()
+  run_on_to(second, 215)
+  second.click("Stop the thread")
+  second.reload()
+  expect text(second, "#stake, #message h2")
+    == "685 stitches left | Welcome back. So, who’s in there?"
+  second.click("Wolf")
+  expect text(second, "#stake") == "+685 points"
+
+  windows.exchange(second)
+  first.show()
+  wait(500ms)
+  points = 900 - stitches_off(first)
+  first.click("Bear")
+  expect text(first, "#score strong, #stake") == "{(685 + points).with_commas()} | +{points} points"
 }
