@@ -65,7 +65,16 @@ test "an answer stays when the round's other window hears that it's over before 
 }
 
 // Everything that a window can do that saves something.
-type Deed = run_on | stop | reload | pull | pull_suit_7 | answer | pull_in_drill | finish_drill
+type Deed =
+  | run_on
+  | stop
+  | reload
+  | pull
+  | pull_suit_7
+  | answer
+  | pull_in_drill
+  | finish_drill
+  | forget
 
 // Brings a window to where one more step will do the deed.
 fn get_ready(tab: BrowserTab, deed: Deed) {
@@ -73,6 +82,11 @@ fn get_ready(tab: BrowserTab, deed: Deed) {
   if deed is :pull_in_drill | :finish_drill { start_drill(tab, "tail") }
   if deed is :pull | :pull_suit_7 | :pull_in_drill { return }
   _ = pull_until(tab, 1)
+  if deed == :forget {
+    tab.press("1")
+    tab.click("Forget my answers")
+  }
+
   if deed != :finish_drill { return }
   for _ in 0..4 {
     tab.press("1")
@@ -89,6 +103,7 @@ fn carry_out(tab: BrowserTab, deed: Deed) {
     :pull | :pull_suit_7 | :pull_in_drill => tab.click("Pull the thread")
     :answer => tab.click("Wolf")
     :finish_drill => tab.press("1")
+    :forget => tab.click("Forget")
   }
 }
 
@@ -96,9 +111,9 @@ fn points_shown(tab: BrowserTab) -> Int {
   if text(tab, "#stake").ends_with("points") { 900 - stitches_off(tab) } else { 0 }
 }
 
-test "a counted answer stays, whatever another window does at that moment" {
+test "a counted answer stays, whatever else but forgetting another window does at that moment" {
   set_time_limit(240s)
-  deed = each(Deed.all)
+  deed = each(Deed.all.filter(other => other != :forget))
   var windows = Windows()
   Windows { first, second, .. } = copy windows
   get_ready(second, deed)
@@ -149,4 +164,48 @@ test "a stopped dare comes back though an earlier thread ran on, and both rounds
   points = 900 - stitches_off(first)
   first.click("Bear")
   expect text(first, "#score strong, #stake") == "{(685 + points).with_commas()} | +{points} points"
+}
+
+fn comes_back(tab: BrowserTab) -> Text {
+  go_to(tab, "/")
+  if tab.is_visible("Pull the thread") { "nothing" } else { text(tab, "#stake, .name") }
+}
+
+test "the round that comes back is the last to be pulled, whatever another window does meanwhile" {
+  set_time_limit(240s)
+  deed = each(Deed.all)
+  var windows = Windows()
+  Windows { first, second, .. } = copy windows
+  get_ready(second, deed)
+  windows.exchange(second)
+  go_to(first, "/?suit=8")
+  _ = pull_until(first, 1)
+  first.click("Stop the thread")
+  stopped = text(first, "#stake, .name")
+
+  carry_out(second, deed)
+  expected: Text = match deed {
+    :pull | :pull_suit_7 => text(second, "#stake, .name")
+    :pull_in_drill => "nothing"
+    else => stopped
+  }
+
+  go_to(second, "/?suit=5")
+  windows.exchange(second)
+  expect comes_back(first) == expected
+}
+
+test "an answered round doesn't come back, whatever its other window does meanwhile" {
+  set_time_limit(120s)
+  var windows = Windows()
+  Windows { first, second, .. } = copy windows
+  get_ready(first, :answer)
+  windows.exchange(first)
+  go_to(second, "/")
+  carry_out(first, :answer)
+  carry_out(second, each(Deed.run_on, Deed.stop))
+  for tab in [first, second] { go_to(tab, "/?suit=5") }
+
+  windows.exchange(second)
+  expect comes_back(first) == "nothing"
 }
