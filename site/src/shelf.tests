@@ -1,9 +1,9 @@
-import test_tabs { BrowserTab, css, open_tab, wait }
+import test_tabs { BrowserTab, css, open_blank_tab, open_tab, wait }
 
 import ./grid { Cell }
 import ./player {
   cells_colored, ink, is_on_screen, next_suit, open_after_four_answers, open_suit, pull_exactly,
-  pull_until, sample, start_drill, stitches_off, stop_at, text, window_sizes,
+  pull_until, run_on_to, sample, start_drill, stitches_off, stop_at, text, window_sizes,
 }
 import ./scenery { frame }
 import ./puzzle
@@ -310,4 +310,34 @@ test "a running round that has come back runs on and counts, even if nothing mor
   tab.set_storage_full(false)
   tab.click("Bear")
   expect text(tab, "#score, #stake") == "This evening {left} | +{left} points"
+}
+
+fn open_in_background() -> BrowserTab {
+  tab = open_blank_tab()
+  tab.hide()
+  go_to(tab, "/")
+  tab
+}
+
+// Suit 7 is left at 150, and comes back in this many background tabs. Then suit 8 earns 520.
+fn play_a_dare_over(restored: Int) -> List<BrowserTab> {
+  closed = open_suit(7)
+  pull_exactly(closed, 150)
+  closed.close()
+  dare = open_suit(8)
+  tabs = List.filled_by(restored, _ => open_in_background())
+  pull_exactly(dare, 380)
+  dare.click("Portly Goat")
+  expect text(dare, "#stake") == "+520 points"
+  dare.hide()
+  tabs
+}
+
+test "a round that comes back in a background tab counts, though a dare is played first" {
+  set_time_limit(120s)
+  tab = play_a_dare_over(1)[0]
+  tab.show()
+  run_on_to(tab, 200)
+  tab.click("Bear")
+  expect text(tab, "#score, #stake") == "This evening 1,220 | +700 points"
 }
