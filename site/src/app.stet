@@ -25,6 +25,9 @@ claim never uses Journal.add except [Journal.record]
 claim never uses Journal.record except [game.choose]
 claim never uses receipts.write except [game.choose]
 
+// Only pulling a thread is noted as a pull.
+claim never uses Journal.note_pull except [game.start]
+
 // Every suit is dealt from its number, so a bookmark needs no more than that.
 claim never uses Puzzle.of except [puzzle.deal]
 

@@ -341,3 +341,26 @@ test "a round that comes back in a background tab counts, though a dare is playe
   tab.click("Bear")
   expect text(tab, "#score, #stake") == "This evening 1,220 | +700 points"
 }
+
+test "a round that's pulled once counts, for just the wool that none of its tabs has taken off" {
+  set_time_limit(240s)
+  pulling = open_suit(7)
+  _ = pull_until(pulling, 1)
+  pulling.hide()
+  tabs = [pulling, open_in_background()]
+  var furthest = stitches_off(pulling)
+  for is_dropped in [false, true] {
+    if is_dropped { stop_at(open_suit(5), 7) }
+    running = tabs.get(each(0..=2)) else continue
+    running.show()
+    wait(500ms)
+    running.hide()
+    expect stitches_off(running) > furthest
+    furthest = stitches_off(running)
+  }
+
+  answering = tabs[each(0, 1)]
+  answering.show()
+  answering.click("Bear")
+  expect text(answering, "#stake") == "+{900 - furthest} points"
+}
