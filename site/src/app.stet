@@ -12,6 +12,7 @@ import ./puzzle { Puzzle }
 import ./receipts
 import ./round { Round }
 import ./scoreboard { Nightfall, Scoreboard }
+import ./shelf
 import ./suspects { Suspects }
 import ./timeline { Timeline }
 
@@ -27,6 +28,9 @@ claim never uses receipts.write except [game.choose]
 
 // Only pulling a thread is noted as a pull.
 claim never uses Journal.note_pull except [game.start]
+
+// No stitch, stop or answer can make a round the last to be pulled.
+claim never uses shelf.begin except [game.start]
 
 // Every suit is dealt from its number, so a bookmark needs no more than that.
 claim never uses Puzzle.of except [puzzle.deal]

@@ -104,7 +104,7 @@ fn start() {
 }
 
 fn stop() {
-  prepare_to_move()
+  catch_up()
   current.play(:stop)
   shelf.update(current.round)
 }
@@ -114,26 +114,12 @@ fn stop() {
 live other_tabs = storage.watch(shelf.round_key, on.outside_change: catch_up())
 
 fn catch_up() {
-  if shelf.own() is some(furthest) {
-    if furthest.off > current.round.off { shelf.give_up_lead() }
-    current.play(:pull(max(furthest.off - current.round.off, 0)))
-    if furthest.is_stopped { current.play(:stop) }
-  }
+  furthest = shelf.own() else return
+  current.play(:pull(max(furthest.off - current.round.off, 0)))
+  if furthest.is_stopped { current.play(:stop) }
 
   // This mends a stop that another tab saved over before it had heard of it.
   shelf.update(current.round)
-}
-
-fn prepare_to_move() {
-  catch_up()
-
-  // Once the round has been dropped, the tabs can't share its thread. It stays with the one that
-  // pulled it last, and going on in any other is a second pull.
-  if current.round.phase == :unraveling and not shelf.has_lead and shelf.own() is none {
-    number = current.round.puzzle.number
-    save(it => it.note_pull(number))
-    shelf.take_lead()
-  }
 }
 
 fn deal_next() {
@@ -175,12 +161,12 @@ pub fn leave_drill() {
 
 // The first suspect to be chosen is the answer, and any later one is only compared.
 pub fn choose(suspect: Int) {
-  prepare_to_move()
+  catch_up()
   is_culprit = suspect == current.round.puzzle.lineup.culprit
   was_open = current.round.can_name()
   current.play(:name(suspect))
   if was_open and Entry.of(current.round) is some(entry) {
-    shelf.update(current.round)
+    shelf.finish()
     if edit @drill is some(drill) { drill.note_answer(entry.verdict) }
     under_way = @drill
     @has_counted = save(it => it.record(entry, under_way))
@@ -204,7 +190,7 @@ task unravel {
     // A hidden tab gets no frames, and coming back to it shouldn't cost any wool.
     seconds = min(now - last_frame, 100.0) / 1000.0
     last_frame = now
-    prepare_to_move()
+    catch_up()
     off = current.round.off
     @wound_here = max(@wound_here + seconds * stitches_per_second(off), F64(off))
     due = @wound_here.to_int_clamped(off, current.round.puzzle.order.size)
@@ -262,6 +248,7 @@ pub action ask_to_forget() {
 }
 
 fn forget() {
+  shelf.forget_dropped()
   receipts.keep_latest([])
   @saved.set(Journal())
   @has_returned_to_damage = false

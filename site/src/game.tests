@@ -1,8 +1,8 @@
 import test_tabs { BrowserTab, css }
 
 import ./player {
-  is_on_screen, next_suit, open_on_journal, open_suit, pull_exactly, pull_until, stop_at, text,
-  window_sizes,
+  is_on_screen, next_suit, open_on_journal, open_suit, pull_exactly, pull_until, saved_round,
+  stop_at, text, window_sizes,
 }
 
 with test_tabs
@@ -11,8 +11,10 @@ const notice = "Your saved answers couldn’t be read, so the notebook starts ag
 
 const empty_journal = `{"entries":[],"pulls":[],"last_drills":[]}`
 
+// This leaves out the two random ids that say which round comes back.
 fn all_stored(tab: BrowserTab) -> List<Text> {
-  tab.stored_keys(:local).filter_map(key => tab.stored(:local, key))
+  keys = tab.stored_keys(:local).filter(key => key is not "round.pulled" | "round.answered")
+  keys.filter_map(key => tab.stored(:local, key))
 }
 
 test "a journal that can't be read is reported, until another has been started" {
@@ -45,10 +47,10 @@ test "damaged text can be forgotten with no answer, before it's been copied or a
   steps = each(0..3)
   if steps >= 1 { stop_at(tab, 7) }
   if steps >= 2 { tab.reload() }
-  round = tab.stored(:local, "round") else ""
+  left: List<Text> = if steps == 0 { [] } else { [empty_journal, saved_round(tab).1] }
   tab.click("Forget my answers")
   tab.click("Forget")
-  expect all_stored(tab) == if steps == 0 { [] } else { [empty_journal, round] }
+  expect all_stored(tab) == left
   expect not tab.is_visible("Forget my answers") and not tab.is_visible(notice)
 }
 
@@ -149,6 +151,19 @@ test "after a yes to forgetting, only an empty journal is stored, whatever was t
 
   // Another tab may also put it back while the question is open.
   if each(false, true) { tab.store(:local, "journal", before) }
+  tab.click("Forget")
+  expect all_stored(tab) == [empty_journal]
+}
+
+test "forgetting erases the rounds that were dropped" {
+  set_time_limit(120s)
+  tab = open_suit(10)
+  tab.store(:local, "round", `{"id":"a","number":5,"off":150,"is_stopped":true}`)
+  stop_at(tab, 7)
+  tab.visit("/?suit=7")
+  _ = pull_until(tab, 1)
+  tab.click("Bear")
+  tab.click("Forget my answers")
   tab.click("Forget")
   expect all_stored(tab) == [empty_journal]
 }

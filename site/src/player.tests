@@ -101,6 +101,20 @@ pub fn last_pulled(tab: BrowserTab) -> Number {
   pulls[pulls.size - 1]
 }
 
+// The key and the text of the round that was pulled last.
+pub fn saved_round(tab: BrowserTab) -> (Text, Text) {
+  key = "round/{tab.stored(:local, "round.pulled") else panic("no thread has been pulled")}"
+  (key, tab.stored(:local, key) else panic("the round isn't saved"))
+}
+
+// A quicker `pull_exactly`, in which another tab seems to have taken the thread that far.
+pub fn pull_straight_to(tab: BrowserTab, stitches: Int) {
+  tab.click("Pull the thread")
+  (key, saved) = saved_round(tab)
+  tab.store(:local, key, saved.replace(`"off":0`, `"off":` + "{stitches}"))
+  expect stitches_off(tab) == stitches
+}
+
 // Names the culprit of the suit that was pulled last, or else the next suspect along.
 pub fn name_suspect(tab: BrowserTab, is_right: Bool) {
   dealt = puzzle.deal(last_pulled(tab))

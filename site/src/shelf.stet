@@ -1,5 +1,8 @@
-// The one unanswered round that the browser keeps. It's apart from the journal, so that saving each
-// stitch is quick, and damage to it can't harm an answer.
+// The unanswered rounds, of which the last to be pulled comes back. They're apart from the journal,
+// so that saving each stitch is quick, and damage to one can't harm an answer.
+//
+// A window hears of another's saves a little late. So each round has a key of its own, and saving a
+// stitch never decides which round comes back.
 import json
 import page
 
@@ -8,56 +11,82 @@ import ./dare
 import ./drill { Drill }
 import ./round { Round }
 
+// Every key here begins with this. An older page kept its one round under just this word.
 pub const round_key = "round"
+
+// These hold the id of the last round to be pulled, and the same id once that round is answered.
+const pulled_key = "round.pulled"
+const answered_key = "round.answered"
 
 // The round that came back as the page opened, if any.
 pub var returned: Bookmark? = if dare.linked_number() is none { kept() } else { none }
 
-// The id of the last round that this tab pulled, or was given back.
-var id = @returned?.id else Text()
-
-// Whether this tab was the last to move its round on. Another may have the same round.
-pub var has_lead = false
-
-pub fn take_lead() { @has_lead = true }
-
-pub fn give_up_lead() { @has_lead = false }
+// The id of the last round that this tab pulled, or was given back. A drill's round has none.
+var id: Text? = @returned?.id
 
 pub live came_back_stopped = @returned?.id == @id and @returned?.is_stopped == true
 
+fn read(key: Str) -> Bookmark? { json.try_decode<Bookmark>(try Storage.get(:local, key)) }
+
+// Returns false if it couldn't be saved.
+fn write(key: Str, value: Str?) -> ignorable Bool {
+  // Keeping a round never touches the answers.
+  proved require key.starts_with("round")
+
+  if Storage.set(:local, key, value) { return true }
+
+  // What's there is out of date, and would give wool back, or the wrong round.
+  _ = Storage.set(:local, key, none)
+  false
+}
+
+fn key_of(round_id: Str) -> Text {
+  if read(round_key)?.id == round_id { round_key } else { "round/{round_id}" }
+}
+
+fn last_pulled() -> Text? { Storage.get(:local, pulled_key) else read(round_key)?.id }
+
 fn kept() -> Bookmark? {
-  json.try_decode<Bookmark>(try Storage.get(:local, round_key))
+  last = try last_pulled()
+  if Storage.get(:local, answered_key) == last { none } else { read(key_of(last)) }
 }
 
-// Where this tab's round has got to, in any tab that has it. Gives none once it has been dropped.
-pub fn own() -> Bookmark? {
-  bookmark = try kept()
-  if bookmark.id == @id { bookmark } else { none }
-}
+// Where this tab's round has got to, in any tab that has it, even once it has been dropped.
+pub fn own() -> Bookmark? { read(key_of(try @id)) }
 
-// Keeps the round that has just been pulled, in place of any other.
+// Keeps the round that has just been pulled, which drops any other.
 pub fn begin(round: Round, drill: Drill?) {
-  @id = page.uuid()
+  fresh = page.uuid()
+  if not write(pulled_key, fresh) { write(round_key, none) }
 
   // A drill's round drops the other too, but doesn't outlast its drill.
-  save(if drill is none { Bookmark.of(round, @id) } else { none })
+  @id = if drill is none { fresh } else { none }
+  update(round)
 }
 
-// Notes where the round has got to, or drops it once it's answered. One that has been dropped for
-// another tab's stays dropped.
+// Notes where an unanswered round has got to.
 pub fn update(round: Round) {
-  was = own() else return
-  now = was.after(round)
-  if now != was { save(now) }
+  round_id = @id else return
+  was = own()
+  now = was?.after(round) else Bookmark.of(round, round_id)
+  if now != was and now is some(latest) { write(key_of(round_id), json.encode(latest)) }
 }
 
-fn save(bookmark: Bookmark?) {
-  // Keeping a round never touches the answers.
-  claim before Storage.set(_, key, _) { key == "round" }
+// Lets go of the round that has just been answered.
+pub fn finish() {
+  round_id = @id else return
+  is_last = last_pulled() == round_id
+  write(key_of(round_id), none)
 
-  take_lead()
-  if bookmark is some(latest) and Storage.set(:local, round_key, json.encode(latest)) { return }
+  // Another tab that has the round may save it again.
+  if is_last { write(answered_key, round_id) }
+}
 
-  // If a save fails, what's there is out of date, and would give wool back.
-  _ = Storage.set(:local, round_key, none)
+// Erases the rounds that were dropped, which say what suits have been seen. One that's still being
+// played is saved again as its thread moves.
+pub fn forget_dropped() {
+  spared = kept().map(bookmark => key_of(bookmark.id))
+  for key in Storage.keys(:local) {
+    if (key == round_key or key.starts_with("round/")) and spared != key { write(key, none) }
+  }
 }

@@ -3,7 +3,8 @@ import test_tabs { BrowserTab, css, open_blank_tab, open_tab, wait }
 import ./grid { Cell }
 import ./player {
   cells_colored, ink, is_on_screen, next_suit, open_after_four_answers, open_suit, pull_exactly,
-  pull_until, run_on_to, sample, start_drill, stitches_off, stop_at, text, window_sizes,
+  pull_straight_to, pull_until, run_on_to, sample, saved_round, start_drill, stitches_off, stop_at,
+  text, window_sizes,
 }
 import ./scenery { frame }
 import ./puzzle
@@ -167,9 +168,11 @@ test "a round that can't be read gives way to a fresh suit, and harms no answer"
   set_time_limit(120s)
   tab = open_after_four_answers()
   stop_at(tab, 7)
-  (before, saved) = (records(tab), tab.stored(:local, "round") else "")
+  before = records(tab)
+  (round, saved) = saved_round(tab)
+  key = each(round, "round.pulled")
   for damaged in [Text(`{broken`), "", "null", `{}`, saved.replace(`"off":7`, `"off":901`)] {
-    tab.store(:local, "round", damaged, is_heard: false)
+    tab.store(:local, key, damaged, is_heard: false)
     tab.reload()
     expect (damaged, status(tab)) == (damaged, fresh) and records(tab) == before
   }
@@ -263,8 +266,8 @@ test "a tab that hasn't heard how far its round has gone finds out before it mov
   set_time_limit(120s)
   tab = open_suit(7)
   expect pull_until(tab, 1) == 7
-  further = (tab.stored(:local, "round") else "").replace(`"off":7`, `"off":300`)
-  tab.store(:local, "round", further, is_heard: false)
+  (key, saved) = saved_round(tab)
+  tab.store(:local, key, saved.replace(`"off":7`, `"off":300`), is_heard: false)
   (control, stake) = each(("Stop the thread", "600 stitches left"), ("Bear", "+600 points"))
   tab.click(control)
   expect text(tab, "#stake") == stake
@@ -273,29 +276,11 @@ test "a tab that hasn't heard how far its round has gone finds out before it mov
 test "a stop that another tab saves over is saved again, and no wool comes back" {
   tab = open_suit(7)
   expect pull_until(tab, 1) == 7
-  running = (tab.stored(:local, "round") else "").replace(`"off":7`, `"off":8`)
+  (key, running) = saved_round(tab)
   tab.click("Stop the thread")
-  tab.store(:local, "round", running)
+  tab.store(:local, key, running.replace(`"off":7`, `"off":8`))
   tab.reload()
   expect status(tab) == "892 stitches left | {welcome}"
-}
-
-test "once a third tab drops a round that two have, it counts only if the one behind stays still" {
-  set_time_limit(120s)
-  (behind, leading) = open_twice()
-  wait(1s)
-  leading.hide()
-  _ = pull_until(open_suit(5), 1)
-  peeks = each(false, true)
-  if peeks {
-    behind.show()
-    wait(500ms)
-  }
-
-  leading.show()
-  wait(500ms)
-  leading.click("Bear")
-  expect text(leading, "#stake").ends_with(if peeks { "not counted" } else { "points" })
 }
 
 test "a running round that has come back runs on and counts, even if nothing more can be saved" {
@@ -322,11 +307,11 @@ fn open_in_background() -> BrowserTab {
 // Suit 7 is left at 150, and comes back in this many background tabs. Then suit 8 earns 520.
 fn play_a_dare_over(restored: Int) -> List<BrowserTab> {
   closed = open_suit(7)
-  pull_exactly(closed, 150)
+  pull_straight_to(closed, 150)
   closed.close()
   dare = open_suit(8)
   tabs = List.filled_by(restored, _ => open_in_background())
-  pull_exactly(dare, 380)
+  pull_straight_to(dare, 380)
   dare.click("Portly Goat")
   expect text(dare, "#stake") == "+520 points"
   dare.hide()
@@ -350,7 +335,7 @@ test "a round that's pulled once counts, for just the wool that none of its tabs
   tabs = [pulling, open_in_background()]
   var furthest = stitches_off(pulling)
   for is_dropped in [false, true] {
-    if is_dropped { stop_at(open_suit(5), 7) }
+    if is_dropped { open_suit(5).click("Pull the thread") }
     running = tabs.get(each(0..=2)) else continue
     running.show()
     wait(500ms)
@@ -361,6 +346,62 @@ test "a round that's pulled once counts, for just the wool that none of its tabs
 
   answering = tabs[each(0, 1)]
   answering.show()
+
+  // A tab that's shown again may get a frame at once.
+  off = stitches_off(answering)
+  expect furthest <= off <= furthest + 2
   answering.click("Bear")
-  expect text(answering, "#stake") == "+{900 - furthest} points"
+  expect text(answering, "#stake") == "+{900 - off} points"
+}
+
+test "a dropped round's two background tabs share its thread, even once answers are forgotten" {
+  set_time_limit(240s)
+  [peeking, answering] = play_a_dare_over(2) else panic("there are two")
+  peeking.show()
+  if each(false, true) {
+    peeking.click("Forget my answers")
+    peeking.click("Forget")
+  }
+
+  run_on_to(peeking, 300)
+  peeking.close()
+  answering.show()
+  answering.click("Bear")
+  expect text(answering, "#stake") == "+600 points"
+}
+
+const older_round = `{"id":"a","number":7,"off":150,"is_stopped":false}`
+
+test "a round that an older page kept comes back, is shared and dropped as any other, and counts" {
+  set_time_limit(120s)
+  first = open_blank_tab()
+  first.store(:local, "journal", `{"entries":[],"pulls":[7]}`)
+  first.store(:local, "round", older_round)
+  go_to(first, "/")
+  second = open_in_background()
+  expect status(first) == "750 stitches left | Stop as early as you dare."
+  if each(false, true) {
+    dare = open_suit(10)
+    stop_at(dare, 7)
+    dare.reload()
+    expect status(dare) == "893 stitches left | {welcome}"
+    dare.click("Wolf")
+  }
+
+  run_on_to(first, 200)
+  first.close()
+  second.show()
+  second.click("Bear")
+  expect text(second, "#stake") == "+700 points"
+  second.reload()
+  expect status(second) == fresh
+}
+
+test "an older page's round doesn't come back in place of one whose pull couldn't be saved" {
+  tab = open_suit(10)
+  tab.store(:local, "round", older_round)
+  tab.set_storage_full(true)
+  _ = pull_until(tab, 1)
+  tab.reload()
+  expect status(tab) == fresh
 }
