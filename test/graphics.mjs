@@ -123,7 +123,7 @@ async function undisturbed(browser, tab) {
 
 // A canvas that the GPU draws is lost in other ways than one that it doesn't.
 const accelerated = ["--enable-gpu", "--use-angle=swiftshader", "--ignore-gpu-blocklist"]
-for (const flags of [[], accelerated]) {
+await Promise.all([[], accelerated].map(async flags => {
   for (const [moment, play] of Object.entries(moments)) {
     await inChromium(async browser => {
       const tab = await browser.open("/?suit=10")
@@ -132,4 +132,4 @@ for (const flags of [[], accelerated]) {
       await expectWithinTwoSeconds(`${moment} ${flags}`, tab, expected, isAlike)
     }, flags)
   }
-}
+}))

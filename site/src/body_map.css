@@ -1,6 +1,6 @@
 figure { width: 100%; max-width: 32rem; margin: 0 auto; }
 .map { position: relative; container-type: inline-size; }
-canvas { display: block; width: 100%; height: auto; }
+.body { display: block; width: 100%; height: auto; }
 
 .part-label {
   position: absolute;

@@ -8,6 +8,7 @@ import ./blind_spots
 import ./habits { Lens, Tally }
 import ./journal { Entry }
 import ./paint { Frame }
+import ./picture { Picture }
 
 const frame = Frame { left: 0, top: 5, width: 84, height: 65, scale: 12 }
 
@@ -60,10 +61,7 @@ pub view BodyMap(reading: Reading) {
   var canvas: HTMLCanvasElement? = none
   live percents = reading.figures.map(figure => figure?.percent)
 
-  task repaint {
-    run while @canvas is not none
-    restart on @percents
-
+  fn draw() {
     context = frame.begin(@canvas) else return
     chart = Animal { species: :goat, borrowed: :brush_tail }.chart()
     for i, part in Part.all {
@@ -74,16 +72,25 @@ pub view BodyMap(reading: Reading) {
     }
   }
 
+  task repaint {
+    restart on @percents
+
+    draw()
+  }
+
   <figure>
     <div class="map">
-      <canvas
+      <Picture
+        class="body"
         id="body-map"
-        width={frame.pixel_width()}
-        height={frame.pixel_height()}
+        frame={frame}
         role="img"
         aria-label="A map of the body, colored by {reading.subject}"
-        on.mount={@canvas = element}
-      ></canvas>
+        on.blank={
+          @canvas = value
+          draw()
+        }
+      />
       for i, part in Part.all key i { <Label part={part} figure={reading.figures[i]}/> }
     </div>
     <figcaption>{reading.least} <span class="ramp"></span> {reading.most}</figcaption>

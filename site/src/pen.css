@@ -6,7 +6,7 @@
   container-type: inline-size;
 }
 
-canvas { grid-area: 1 / 1; width: 100%; height: auto; min-width: 0; }
+.layer { grid-area: 1 / 1; width: 100%; height: auto; min-width: 0; }
 
 /* The wool that was left stays as a ghost, to show how much was never seen. */
 .over #stage { opacity: 0.4; transition: opacity 0.7s; }

@@ -5,6 +5,7 @@ import ./current
 import ./game
 import ./grid { Cell }
 import ./paint { Context }
+import ./picture { Picture }
 import ./round { Round }
 import ./scenery { frame }
 import ./unmasking
@@ -12,12 +13,7 @@ import ./wool { Wool }
 
 pub view Pen() {
   <div class="pen" class.over={current.round.verdict() is not none}>
-    <canvas
-      width={frame.pixel_width()}
-      height={frame.pixel_height()}
-      aria-hidden="true"
-      on.mount={scenery.draw(element)}
-    ></canvas>
+    <Picture class="layer" frame={frame} aria-hidden="true" on.blank={scenery.draw(value)}/>
     <Suit/>
     if current.round.verdict() is not none {
       <Unmasked/>
@@ -47,34 +43,36 @@ view Suit() {
   var canvas: HTMLCanvasElement? = none
   var wool: Wool? = none
 
-  task repaint {
-    run while @wool is not none
-    restart on game.wound
-
+  fn draw() {
     context = frame.begin(@canvas) else return
     if @wool is some(wool) { draw_suit(context, wool, current.round, game.wound) }
   }
 
-  <canvas
+  task repaint {
+    restart on game.wound
+
+    draw()
+  }
+
+  // The wool's tiles are canvases too, so they're made again whenever this one is blank.
+  <Picture
+    class="layer"
     id="stage"
-    width={frame.pixel_width()}
-    height={frame.pixel_height()}
+    frame={frame}
     role="img"
     aria-label="Something in a knitted sheep suit"
-    on.mount={
-      @canvas = element
+    on.blank={
+      @canvas = value
       @wool = Wool(current.round.puzzle.edge)
+      draw()
     }
-  ></canvas>
+  />
 }
 
 view Unmasked() {
   var canvas: HTMLCanvasElement? = none
 
-  task repaint {
-    run while @canvas is not none
-    restart on game.compared
-
+  fn draw() {
     context = frame.begin(@canvas) else return
     puzzle = current.round.puzzle
     unmasking.draw_culprit(context, puzzle.culprit())
@@ -84,14 +82,23 @@ view Unmasked() {
     }
   }
 
-  <canvas
+  task repaint {
+    restart on game.compared
+
+    draw()
+  }
+
+  <Picture
+    class="layer"
     id="unmasked"
-    width={frame.pixel_width()}
-    height={frame.pixel_height()}
+    frame={frame}
     role="img"
     aria-label="The {current.round.puzzle.culprit().animal.name()}, out of its suit"
-    on.mount={@canvas = element}
-  ></canvas>
+    on.blank={
+      @canvas = value
+      draw()
+    }
+  />
 }
 
 view Legend() {

@@ -51,7 +51,7 @@ button:focus-visible { outline: 3px solid white; outline-offset: 3px; }
 .waiting button { box-shadow: 0 0 0 2px var(--primary); }
 .compared::after { border: 2px solid var(--ink); }
 
-canvas { width: 100%; height: 100%; object-fit: contain; }
+.portrait { width: 100%; height: 100%; object-fit: contain; }
 .name { font: 700 1rem/1.1 var(--font-heading); padding-bottom: 0.15rem; }
 .crowded .name { display: grid; place-items: center; min-height: 2.4em; font-size: 0.92rem; }
 
@@ -101,6 +101,6 @@ kbd {
   /* Each pair of lookalikes stays together, in a column. */
   ul:not(.crowded) { grid-template-rows: 1fr 1fr; grid-auto-flow: column; }
   button { padding-block: 0.3rem; }
-  canvas { height: auto; max-height: var(--portrait); }
+  .portrait { height: auto; max-height: var(--portrait); }
   .crowded .name { min-height: 0; }
 }

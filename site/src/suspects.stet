@@ -4,6 +4,7 @@ import browser
 import ./current
 import ./game
 import ./paint { Context, Frame }
+import ./picture { Picture }
 import ./round { Stamp }
 
 const frame = Frame { left: -1, top: -1, width: 86, height: 70, scale: 4 }
@@ -73,22 +74,22 @@ view Portrait(suspect: Int) {
     // From here on paint can only darken, so the patch grows without covering the silhouette.
     fresh.global_composite_operation = :darken
     @context = fresh
+    @marked = 0
+    mark_uncovered()
   }
 
-  task mark_uncovered {
-    run while @context is not none
-    restart on current.round.off
-
+  fn mark_uncovered() {
     if @context is some(context) {
       paint.stitches(context, current.round.puzzle.order[@marked..current.round.off], "#f7b46e")
       @marked = current.round.off
     }
   }
 
-  <canvas
-    id="portrait-{suspect}"
-    width={frame.pixel_width()}
-    height={frame.pixel_height()}
-    on.mount={draw(element)}
-  ></canvas>
+  task grow_patch {
+    restart on current.round.off
+
+    mark_uncovered()
+  }
+
+  <Picture class="portrait" id="portrait-{suspect}" frame={frame} on.blank={draw(value)}/>
 }
