@@ -1,7 +1,7 @@
 // A link to the suit of a round that's waiting.
-import test_tabs { BrowserTab }
+import test_tabs { BrowserTab, wait }
 
-import ./player { open_suit, stop_at, text }
+import ./player { open_suit, pull_straight_to, start_drill, stop_at, text }
 
 with test_tabs
 
@@ -34,4 +34,55 @@ test "a stopped dare's link offers the round back, and pulling it instead spoils
   expect not tab.is_visible("Back to my round")
   tab.click("Wolf")
   expect text(tab, "#stake") == if goes_back { "+685 points" } else { "685 not counted" }
+}
+
+// What may become of a round of suit 7.
+type Fate = running | stopped | forgotten | answered | replayed | pulled_twice | dropped | drilled
+
+fn bring_about(tab: BrowserTab, fate: Fate) {
+  if fate == :forgotten { open_link(tab, 5) }
+  if fate is :forgotten | :replayed {
+    pull_straight_to(tab, 141)
+    tab.press("1")
+    open_link(tab, 7)
+  }
+
+  pull_straight_to(tab, 200)
+  wait(500ms)
+  match fate {
+    :running => tab.hide()
+    :stopped | :replayed => tab.click("Stop the thread")
+    :forgotten => for step in ["Stop the thread", "Forget my answers", "Forget"] { tab.click(step) }
+    :answered => tab.click("Bear")
+    :pulled_twice | :dropped | :drilled => {
+      open_link(tab, if fate == :dropped { 5 } else { 7 })
+      if fate == :drilled { start_drill(tab, "tail") }
+      stop_at(tab, 7)
+    }
+  }
+}
+
+test "a link says that its round is waiting just when going back would score, and pulling wouldn't" {
+  set_time_limit(240s)
+  fate = each(Fate.all)
+  (link, tab) = (open_suit(7), open_suit(7))
+  bring_about(tab, fate)
+
+  // It says the same in a tab that has been open all along.
+  heard = message(link)
+  link.reload()
+  is_offered = link.is_visible("Back to my round")
+  expect message(link) == heard and is_offered == (heard == waiting)
+  expect is_offered or heard.starts_with("You’ve met this one before.")
+
+  pulls = is_offered and each(false, true)
+  if pulls { link.click("Pull the thread") } else { link.visit("/") }
+  link.press("1")
+  scores = text(link, "#stake").ends_with("points") and link.is_visible("Cat-tailed Bear")
+  expect scores == (is_offered and not pulls)
+  if pulls {
+    tab.show()
+    tab.click("Bear")
+    expect text(tab, "#stake").ends_with("not counted")
+  }
 }
