@@ -26,8 +26,9 @@ claim never uses Journal.add except [Journal.record]
 claim never uses Journal.record except [game.choose]
 claim never uses receipts.write except [game.choose]
 
-// Only pulling a thread is noted as a pull.
+// No pull is noted as a round comes back or runs on.
 claim never uses Journal.note_pull except [game.start]
+claim never uses Journal.note_two_pulls except [game.choose]
 
 // No stitch, stop or answer can make a round the last to be pulled.
 claim never uses shelf.begin except [game.start]

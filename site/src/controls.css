@@ -25,7 +25,7 @@ em { color: var(--tone); }
   font-variant-numeric: lining-nums tabular-nums;
 }
 
-button {
+#advance {
   flex-direction: column;
   gap: 0;
   height: 3.6rem;
@@ -35,14 +35,16 @@ button {
   touch-action: manipulation;
 }
 
-button:hover { background: #ffd36b; }
+#advance:hover { background: #ffd36b; }
 
-button[aria-disabled="true"] {
+#advance[aria-disabled="true"] {
   border: 1.5px dashed var(--primary);
   background: none;
   color: var(--primary);
   opacity: 1;
 }
+
+#back { margin-top: 0.3rem; border-color: var(--primary); color: var(--primary); }
 
 small { color: inherit; font-size: 0.72rem; font-weight: 400; }
 
@@ -54,7 +56,7 @@ small { color: inherit; font-size: 0.72rem; font-weight: 400; }
   .controls { grid-template-columns: 5.4rem minmax(0, 1fr); }
   #message { grid-area: 2 / 1 / auto / -1; min-height: 4.1rem; }
   #stake strong { font-size: 2rem; }
-  button { height: 3rem; }
+  #advance { height: 3rem; }
 }
 
 @media (max-height: 22rem) {

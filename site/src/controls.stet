@@ -61,6 +61,12 @@ view Message() {
       }
       {clues.timing(current.round.puzzle, current.round.off)}
     </p>
+  } else if game.has_waiting_round {
+    <h2>"Your round of this suit is waiting."</h2>
+    <p>"If you pull this thread, neither round will count."</p>
+    <button id="back" class="small" on.click={game.go_back_to_round()} on.keydown.space={event.stop_propagation()}>
+      "Back to my round"
+    </button>
   } else if current.round.phase == :ready and game.history.has_met(current.round.puzzle.number) {
     <h2>"You’ve met this one before."</h2>
     <p>"Unravel it again if you like, but no more answers to it will count."</p>

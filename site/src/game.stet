@@ -1,4 +1,5 @@
 // What the player's buttons do, and the clock that pulls the thread.
+import browser
 import router
 import storage
 import widgets/dialog
@@ -72,6 +73,14 @@ fn fresh_number(rounds_played: Int) -> Number {
   draw = Random.below(puzzle.number_limit / rounds_per_evening)
   draw * rounds_per_evening + rounds_played % rounds_per_evening
 }
+
+// Whether the suit in the pen is a link's, and has a round waiting that could still count.
+pub live has_waiting_round = current.round.phase == :ready
+  and shelf.waiting == current.round.puzzle.number
+  and @history.can_count(current.round.puzzle.number)
+
+// A round can only come back as the page opens.
+pub fn go_back_to_round() { window.location.assign("/") }
 
 // The page's main button.
 pub action advance() {
@@ -166,10 +175,15 @@ pub fn choose(suspect: Int) {
   was_open = current.round.can_name()
   current.play(:name(suspect))
   if was_open and Entry.of(current.round) is some(entry) {
+    has_double = shelf.has_double(current.round)
     shelf.finish()
     if edit @drill is some(drill) { drill.note_answer(entry.verdict) }
     under_way = @drill
-    @has_counted = save(it => it.record(entry, under_way))
+    @has_counted = save(it => {
+      if has_double { it.note_two_pulls(entry.number) }
+      it.record(entry, under_way)
+    })
+
     if @has_counted { receipts.write(entry) }
     @compared = if is_culprit { clues.closest_rival(current.round.puzzle) } else { suspect }
   } else if current.round.verdict() is not none {

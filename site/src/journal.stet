@@ -114,6 +114,12 @@ pub spec fn Journal.would_count(self, number: Int) -> Bool {
   @pulls.count_of(number) <= 1 and every earlier in @entries { earlier.number != number }
 }
 
+pub fn Journal.can_count(self, number: Int) -> Bool {
+  claim result == @would_count(number)
+
+  not @has(number) and @pulls.count(pulled => pulled == number) <= 1
+}
+
 pub fn Journal.note_pull(edit self, number: Int) {
   claim @has_met(number)
 
@@ -129,13 +135,24 @@ pub fn Journal.note_pull(edit self, number: Int) {
   @pulls.push(number)
 }
 
+// For a suit that's known to have been pulled twice, though a pull may have been forgotten since.
+pub fn Journal.note_two_pulls(edit self, number: Int) {
+  claim not @would_count(number)
+  claim identical(@entries, old @entries) and identical(@last_drills, old @last_drills)
+  claim every other: Int {
+    other == number or @would_count(other) == (old self).would_count(other)
+  }
+
+  if @can_count(number) { @pulls.extend([number, number]) }
+}
+
 // Returns whether the answer counted.
 pub fn Journal.add(edit self, entry: Entry) -> ignorable Bool {
   claim result == (old self).would_count(entry.number)
   claim @entries == if result { old @entries + [entry] } else { old @entries }
   claim @pulls == old @pulls and identical(@last_drills, old @last_drills)
 
-  if @has(entry.number) or @pulls.count(pulled => pulled == entry.number) > 1 { return false }
+  if not @can_count(entry.number) { return false }
   @entries.push(entry)
   true
 }

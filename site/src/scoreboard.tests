@@ -85,7 +85,8 @@ test "a suit that's dropped unanswered can't be scored by opening its link again
   expect pull_until(tab, 1) == 7
   tab.click("Bear")
   expect text(tab, "#score, #totals") == "This evening 0" and balls(tab)[0] == "unanswered"
-  expect warning == "You’ve met this one before." and text(tab, "#stake") == "893 not counted"
+  expect warning == "Your round of this suit is waiting."
+    and text(tab, "#stake") == "893 not counted"
 
   tab.click("Next suit")
   wait(500ms)
@@ -99,7 +100,7 @@ test "a second tab can't be used to look under the wool" {
   (first, second) = (open_suit(7), open_suit(7))
   _ = pull_until(first, 1)
   first.click("Stop the thread")
-  expect second.is_visible("You’ve met this one before.")
+  expect second.is_visible("Your round of this suit is waiting.")
   _ = pull_until(second, 20)
   for tab in each([first, second], [second, first]) {
     tab.click("Bear")

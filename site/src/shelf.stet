@@ -5,10 +5,12 @@
 // stitch never decides which round comes back.
 import json
 import page
+import storage
 
 import ./bookmark { Bookmark }
 import ./dare
 import ./drill { Drill }
+import ./puzzle { Number }
 import ./round { Round }
 
 // Every key here begins with this. An older page kept its one round under just this word.
@@ -25,6 +27,11 @@ pub var returned: Bookmark? = if dare.linked_number() is none { kept() } else { 
 var id: Text? = @returned?.id
 
 pub live came_back_stopped = @returned?.id == @id and @returned?.is_stopped == true
+
+// The link's suit, while the round that would come back is that suit's only one.
+pub var waiting: Number? = find_waiting()
+
+live other_tabs = storage.watch(round_key, on.outside_change: @waiting = find_waiting())
 
 fn read(key: Str) -> Bookmark? { json.try_decode<Bookmark>(try Storage.get(:local, key)) }
 
@@ -51,6 +58,24 @@ fn kept() -> Bookmark? {
   if Storage.get(:local, answered_key) == last { none } else { read(key_of(last)) }
 }
 
+fn round_keys() -> List<Text> {
+  Storage.keys(:local).filter(key => key == round_key or key.starts_with("round/"))
+}
+
+// Whether there's an unanswered round of this suit, besides the one with this id.
+fn has_another(number: Number, round_id: Str) -> Bool {
+  round_keys().any(key => read(key) is some(other) and other.number == number and other.id != round_id)
+}
+
+fn find_waiting() -> Number? {
+  linked = try dare.linked_number()
+  last = try kept()
+  if last.number == linked and not has_another(linked, last.id) { linked } else { none }
+}
+
+// Whether another unanswered round has the same suit as this tab's.
+pub fn has_double(round: Round) -> Bool { has_another(round.puzzle.number, @id else return false) }
+
 // Where this tab's round has got to, in any tab that has it, even once it has been dropped.
 pub fn own() -> Bookmark? { read(key_of(try @id)) }
 
@@ -62,6 +87,7 @@ pub fn begin(round: Round, drill: Drill?) {
   // A drill's round drops the other too, but doesn't outlast its drill.
   @id = if drill is none { fresh } else { none }
   update(round)
+  @waiting = none
 }
 
 // Notes where an unanswered round has got to.
@@ -86,7 +112,9 @@ pub fn finish() {
 // played is saved again as its thread moves.
 pub fn forget_dropped() {
   spared = kept().map(bookmark => key_of(bookmark.id))
-  for key in Storage.keys(:local) {
-    if (key == round_key or key.starts_with("round/")) and spared != key { write(key, none) }
+  for key in round_keys() {
+    if spared != key { write(key, none) }
   }
+
+  @waiting = find_waiting()
 }

@@ -99,7 +99,7 @@ test "a link deals its own suit, and the round waits until another thread is pul
   tab = open_suit(10)
   stop_at(tab, 215)
   go_to(tab, "/?suit=10")
-  expect status(tab) == "900 stitches left | You’ve met this one before."
+  expect status(tab) == "900 stitches left | Your round of this suit is waiting."
   go_to(tab, "/?suit=8")
   expect status(tab) == fresh and tab.is_visible("Portly Goat")
   go_to(tab, "/")

@@ -1,7 +1,9 @@
 // A link to the suit of a round that's waiting.
-import test_tabs { BrowserTab, wait }
+import test_tabs { BrowserTab, css, wait }
 
-import ./player { open_suit, pull_straight_to, start_drill, stop_at, text }
+import ./player {
+  is_on_screen, open_suit, pull_straight_to, start_drill, stop_at, text, window_sizes,
+}
 
 with test_tabs
 
@@ -84,5 +86,60 @@ test "a link says that its round is waiting just when going back would score, an
     tab.show()
     tab.click("Bear")
     expect text(tab, "#stake").ends_with("not counted")
+  }
+}
+
+test "a round that couldn't count anyway isn't offered, and nor is another suit's" {
+  set_time_limit(120s)
+  tab = open_suit(7)
+  pull_straight_to(tab, 141)
+  tab.click("Bear")
+  open_link(tab, 7)
+  stop_at(tab, 200)
+  for (number, heading) in [(7, "You’ve met this one before."), (10, "That is not a sheep.")] {
+    open_link(tab, number)
+    expect text(tab, "#message h2") == heading and not tab.is_visible("Back to my round")
+  }
+}
+
+fn open_on_waiting_round() -> BrowserTab {
+  tab = open_suit(10)
+  stop_at(tab, 7)
+  open_link(tab, 10)
+  tab
+}
+
+test "the offer comes back after a drill, unless the drill's pull has dropped the round" {
+  set_time_limit(120s)
+  tab = open_on_waiting_round()
+  start_drill(tab, "tail")
+  expect not tab.is_visible("Back to my round")
+  pulls = each(false, true)
+  if pulls {
+    tab.click("Pull the thread")
+    tab.press("1")
+  }
+
+  tab.click("Leave the drill")
+  expect tab.is_visible("Back to my round") == not pulls
+}
+
+test "a key presses the offer's button, and doesn't pull the thread" {
+  tab = open_on_waiting_round()
+  tab.press_in("Back to my round", each("space", "enter"))
+  tab.click("Wolf")
+  expect text(tab, "#stake") == "+893 points"
+}
+
+test "in any window, the offer leaves the pen and the main button on the screen" {
+  set_time_limit(120s)
+  tab = open_on_waiting_round()
+  for (width, height) in window_sizes() + [(360, 720), (1280, 720), (1280, 800)] {
+    tab.resize(width, height)
+    offer = if width >= 360 and height >= 720 { ", #back" } else { "" }
+    boxes = tab.bounding_boxes(css("#stage, #advance{offer}"))
+    expect (width, height, boxes.all(box => is_on_screen(box, width, height)))
+      == (width, height, true)
+    expect not tab.overflows_horizontally(css("html"))
   }
 }

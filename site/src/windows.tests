@@ -209,3 +209,18 @@ test "an answered round doesn't come back, whatever its other window does meanwh
   windows.exchange(second)
   expect comes_back(first) == "nothing"
 }
+
+test "a suit that two windows pull at the same moment counts in neither" {
+  set_time_limit(120s)
+  var windows = Windows()
+  Windows { first, second, .. } = copy windows
+  for tab in [first, second] { get_ready(tab, :pull_suit_7) }
+
+  for tab in [first, second] { carry_out(tab, :pull_suit_7) }
+
+  for tab in each([first, second], [second, first]) {
+    windows.exchange(second)
+    tab.click("Bear")
+    expect text(tab, "#stake").ends_with("not counted")
+  }
+}
