@@ -64,7 +64,12 @@ view Message() {
   } else if game.has_waiting_round {
     <h2>"Your round of this suit is waiting."</h2>
     <p>"If you pull this thread, neither round will count."</p>
-    <button id="back" class="small" on.click={game.go_back_to_round()} on.keydown.space={event.stop_propagation()}>
+    <button
+      id="back"
+      class="small"
+      on.click={game.go_back_to_round()}
+      on.keydown.space={event.stop_propagation()}
+    >
       "Back to my round"
     </button>
   } else if current.round.phase == :ready and game.history.has_met(current.round.puzzle.number) {

@@ -39,6 +39,7 @@ fn read(key: Str) -> Bookmark? { json.try_decode<Bookmark>(try Storage.get(:loca
 fn write(key: Str, value: Str?) -> ignorable Bool {
   // Keeping a round never touches the answers.
   proved require key.starts_with("round")
+  claim before Storage.set(_, written, _) { written.starts_with("round") }
 
   if Storage.set(:local, key, value) { return true }
 
@@ -64,7 +65,8 @@ fn round_keys() -> List<Text> {
 
 // Whether there's an unanswered round of this suit, besides the one with this id.
 fn has_another(number: Number, round_id: Str) -> Bool {
-  round_keys().any(key => read(key) is some(other) and other.number == number and other.id != round_id)
+  round_keys()
+    .any(key => read(key) is some(other) and other.number == number and other.id != round_id)
 }
 
 fn find_waiting() -> Number? {
@@ -92,6 +94,8 @@ pub fn begin(round: Round, drill: Drill?) {
 
 // Notes where an unanswered round has got to.
 pub fn update(round: Round) {
+  claim before Storage.set(_, key, _) { key != pulled_key and key != answered_key }
+
   round_id = @id else return
   was = own()
   now = was?.after(round) else Bookmark.of(round, round_id)
@@ -100,6 +104,8 @@ pub fn update(round: Round) {
 
 // Lets go of the round that has just been answered.
 pub fn finish() {
+  claim before Storage.set(_, key, _) { key != pulled_key }
+
   round_id = @id else return
   is_last = last_pulled() == round_id
   write(key_of(round_id), none)
@@ -111,6 +117,8 @@ pub fn finish() {
 // Erases the rounds that were dropped, which say what suits have been seen. One that's still being
 // played is saved again as its thread moves.
 pub fn forget_dropped() {
+  claim before Storage.set(_, key, _) { key != pulled_key }
+
   spared = kept().map(bookmark => key_of(bookmark.id))
   for key in round_keys() {
     if spared != key { write(key, none) }
