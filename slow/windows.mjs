@@ -1,6 +1,6 @@
 #!/usr/bin/env node
 // Races two real windows, 60 times each way, and plays a journal that nearly fills storage.
-// It takes about 10 minutes. Run it from the project's top, after `stet release`.
+// It takes about 6 minutes. Run it from the project's top, after `stet release`.
 import assert from "node:assert/strict"
 import { inChromium, sleep } from "../test/chromium.mjs"
 

@@ -44,11 +44,10 @@ test "an answer stays when the round's other window hears that it's over before 
   go_to(second, "/")
   (answering, other) = each((first, second), (second, first))
   other.hide()
-  wait(1s)
+  run_on_to(answering, 141)
   windows.exchange(answering)
   other.show()
 
-  points = 900 - stitches_off(answering)
   answering.click("Bear")
   for key in other.stored_keys(:local) {
     if answering.stored(:local, key) is none { other.store(:local, key, none) }
@@ -56,11 +55,12 @@ test "an answer stays when the round's other window hears that it's over before 
 
   wait(200ms)
   windows.exchange(other)
-  expect text(answering, "#stake") == "+{points} points"
+  expect text(answering, "#stake") == "+759 points"
   for tab in [answering, other] {
-    expect text(tab, "#score") == "This evening {points}"
+    expect text(tab, "#score") == "This evening 759"
     tab.reload()
-    expect text(tab, "#score") == "This evening {points}"
+    expect text(tab, "#score") == "This evening 759"
+    expect text(tab, "#totals").starts_with("In all: 1 sure, 0 lucky and 0 wrong.")
   }
 }
 
