@@ -1,5 +1,7 @@
 # Reviews
 
+The four bugs below have been fixed. Those of the questions that remain are among README.md's limits.
+
 ## 2027-01-08, at 32e59e1
 
 I played the built page in headless Chromium, with its real clock, tabs, windows and storage. Two bugs turned up, both in rounds that come back.
