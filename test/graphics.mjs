@@ -26,8 +26,10 @@ function pictures(tab) {
 // Returns once the browser has given the page its canvases back, all blank.
 async function restartGraphics(browser, tab, meanwhile = async () => {}) {
   await tab.run(() => {
-    window.isRestored = false
-    document.querySelector("#body-map").oncontextrestored = () => { window.isRestored = true }
+    window.wasLost = window.isRestored = false
+    const map = document.querySelector("#body-map")
+    map.oncontextlost = () => { window.wasLost = true }
+    map.oncontextrestored = () => { window.isRestored = true }
   })
 
   await browser.send("Browser.crashGpuProcess")
@@ -67,7 +69,7 @@ await inChromium(async browser => {
 })
 
 const stitchesOff = async tab => 900 - await tab.text("#stake strong")
-const whileLost = tab => tab.until(() => document.querySelector("#body-map").getContext("2d").isContextLost())
+const whileLost = tab => tab.until(() => window.wasLost)
 
 // Each of these begins with suit 10 unpulled, and ends with its thread still.
 const moments = {
