@@ -73,8 +73,8 @@ They all share one gap. The proofs cover what the page works out. What it then s
   - It's only tested that this is the round that comes back, that an answered one doesn't, and that a link says when its round is waiting.
 - **An answer counts if, and only if, it's outside a drill, it's the first to its suit, and no second pull of that thread has been noted.**
   - No pull is noted as a round comes back or runs on. It's only tested that each real pull is noted, and that an answer is spoiled just when another unanswered round of its suit is saved too.
-- **Putting back an answer that another window saved over loses no other,** changes none, and never lets a suit score twice. Each of the last five answers has a receipt, and every receipt's suit ends up answered, unless the journal is empty, as it is once forgotten.
-  - It's only tested that the receipts are written, read before each save, and erased.
+- **Putting back an answer that another window saved over loses no other,** changes none, and never lets a suit score twice. Answers are put back from copies, called receipts, and every receipt's suit ends up answered, unless the journal is empty, as it is once forgotten.
+  - It's only tested that the last five answers have receipts, and that those are read before each save, and erased when you forget.
 - **Only choosing a suspect records an answer,** so a round that comes back adds nothing to the evening or the notebook until then. The round itself is saved apart from the answers.
   - It's only tested that coming back takes nothing away from them, that only a click or a digit chooses a suspect, and that "Forget my answers" waits for a yes.
 - **A right answer is lucky if, and only if, another suspect still matched everything uncovered.** A suspect matches when it fills just the same uncovered squares as the culprit. The decisive stitch is the first after which no other suspect does. Someone who names the only suspect that fits is never called wrong or lucky.
