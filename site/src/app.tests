@@ -1,10 +1,11 @@
-import test_tabs { BrowserTab, css, open_tab, wait }
+import test_tabs { BrowserTab, css, open_blank_tab, open_tab, wait }
 
 import ./anatomy { Part }
 import ./journal { Entry }
 import ./player {
-  is_on_screen, open_after_four_answers, open_suit, pull_until, start_drill, stitches_off,
-  store_answers, text, window_sizes,
+  forget_answers, go_to_suit, is_on_screen, next_suit, open_after_four_answers, open_suit,
+  pull_seven_stitches, pull_until, start_drill, status, stitches_off, store_answers, text,
+  window_sizes,
 }
 
 with test_tabs
@@ -73,8 +74,8 @@ test "a double click on the culprit leaves the comparison with the closest rival
 test "a double click on any of the game's buttons does what one click does" {
   set_time_limit(120s)
   answer = each("Bear", "Camel")
-  (once, twice) = (open_suit(7), open_tab("/?suit=7", browser: "other"))
-  twice.set_frame_rate(10)
+  (once, twice) = (open_suit(7), open_blank_tab(browser: "other"))
+  go_to_suit(twice, 7)
   for control in ["Pull the thread", "Stop the thread", answer, "Stag", "Bear", "Next suit"] {
     once.click(control)
     twice.double_click(control)
@@ -99,7 +100,7 @@ test "when the wool runs out, the page still waits for an answer" {
   tab = open_suit(7)
   expect pull_until(tab, 900) == 900 and tab.is_visible("So, who’s in there?")
   tab.click("Bear")
-  expect text(tab, "#stake, #message h2") == "+0 points | Well spotted! It was the Bear."
+  expect status(tab) == "+0 points | Well spotted! It was the Bear."
 }
 
 test "an address with a bad number deals a fresh suit" {
@@ -249,10 +250,10 @@ test "clicking at random breaks nothing" {
 test "each new suit starts from its first stitch, and the lineup grows through the evening" {
   tab = open_suit(5)
   for suspects in [6, 6, 6, 9] {
-    expect tab.count(css(".name")) == suspects and pull_until(tab, 1) == 7
+    expect tab.count(css(".name")) == suspects
+    pull_seven_stitches(tab)
     tab.press("1")
-    tab.click("Next suit")
-    wait(500ms)
+    next_suit(tab)
   }
 }
 
@@ -262,8 +263,8 @@ test "no other control puts wool back, or restarts a stopped thread" {
   tab.click("Stop the thread")
   for key in ["space", "enter", "escape", "backspace", "ctrl+z", "0", "9"] { tab.press(key) }
 
-  for control in ["Latest clue", "Forget my answers", "Forget"] { tab.click(control) }
-
+  tab.click("Latest clue")
+  forget_answers(tab)
   wait(1s)
   expect stitches_off(tab) == off and tab.is_visible("So, who’s in there?")
 }

@@ -1,8 +1,8 @@
 import test_tabs { BrowserTab, css, wait }
 
 import ./player {
-  balls, last_pulled, open_on_journal, name_suspect, next_suit, open_after_four_answers, open_suit,
-  pull_exactly, pull_until, start_drill, text,
+  balls, forget_answers, last_pulled, name_suspect, next_suit, open_after_four_answers,
+  open_on_journal, open_suit, pull_exactly, pull_until, start_drill, text,
 }
 
 fn drill_of(part: Part, put_aside: Number = 7) -> Drill {
@@ -191,11 +191,6 @@ fn miss(tab: BrowserTab, suits: Int) {
   }
 }
 
-fn forget(tab: BrowserTab) {
-  tab.click("Forget my answers")
-  tab.click("Forget")
-}
-
 test "a drill's result can be forgotten with no other answer, and doesn't come back"
     with test_tabs {
   set_time_limit(120s)
@@ -206,7 +201,7 @@ test "a drill's result can be forgotten with no other answer, and doesn't come b
   next_suit(tab)
   miss(tab, 1)
   expect marked_rows(tab) == ["Legs 0 – 0 of 5 sure Drill"]
-  forget(tab)
+  forget_answers(tab)
   tab.press("1")
   next_suit(tab)
   tab.reload()
@@ -230,7 +225,7 @@ test "forgetting leaves a drill running, with its verdicts and the suit put asid
   tab = open_on_journal(two_results)
   start_drill(tab, "legs")
   miss(tab, 2)
-  forget(tab)
+  forget_answers(tab)
   expect marked_rows(tab) == [] and balls(tab)[..3] == ["wrong", "wrong", "unanswered"]
   next_suit(tab)
   miss(tab, 3)

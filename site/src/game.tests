@@ -1,8 +1,8 @@
 import test_tabs { BrowserTab, css }
 
 import ./player {
-  is_on_screen, next_suit, open_on_journal, open_suit, pull_exactly, pull_until, saved_round,
-  stop_at, text, window_sizes,
+  all_stored, forget_answers, is_on_screen, next_suit, open_on_journal, open_suit, pull_exactly,
+  pull_until, saved_round, stop_at, text, window_sizes,
 }
 
 with test_tabs
@@ -12,9 +12,10 @@ const notice = "Your saved answers couldn’t be read, so the notebook starts ag
 const empty_journal = `{"entries":[],"pulls":[],"last_drills":[]}`
 
 // This leaves out the two random ids that say which round comes back.
-fn all_stored(tab: BrowserTab) -> List<Text> {
-  keys = tab.stored_keys(:local).filter(key => key is not "round.pulled" | "round.answered")
-  keys.filter_map(key => tab.stored(:local, key))
+fn stored_texts(tab: BrowserTab) -> List<Text> {
+  var stored = all_stored(tab)
+  stored.retain((key, _) => key is not "round.pulled" | "round.answered")
+  stored.values()
 }
 
 test "a journal that can't be read is reported, until another has been started" {
@@ -35,10 +36,9 @@ test "forgetting also erases the copy of a journal that couldn't be read" {
   tab.reload()
   tab.click("Forget my answers")
   tab.click("Cancel")
-  expect all_stored(tab).any(stored => stored.contains(`{broken`))
-  tab.click("Forget my answers")
-  tab.click("Forget")
-  expect all_stored(tab).filter(stored => stored.contains(`{broken`)) == []
+  expect stored_texts(tab).any(stored => stored.contains(`{broken`))
+  forget_answers(tab)
+  expect stored_texts(tab).filter(stored => stored.contains(`{broken`)) == []
 }
 
 test "damaged text can be forgotten with no answer, before it's been copied or after" {
@@ -48,9 +48,8 @@ test "damaged text can be forgotten with no answer, before it's been copied or a
   if steps >= 1 { stop_at(tab, 7) }
   if steps >= 2 { tab.reload() }
   left: List<Text> = if steps == 0 { [] } else { [empty_journal, saved_round(tab).1] }
-  tab.click("Forget my answers")
-  tab.click("Forget")
-  expect all_stored(tab) == left
+  forget_answers(tab)
+  expect stored_texts(tab) == left
   expect not tab.is_visible("Forget my answers") and not tab.is_visible(notice)
 }
 
@@ -58,9 +57,8 @@ test "damaged text is forgotten even if nothing can be saved" {
   tab = open_on_journal(`{broken`)
   tab.set_storage_full(true)
   if each(false, true) { _ = pull_until(tab, 1) }
-  tab.click("Forget my answers")
-  tab.click("Forget")
-  expect all_stored(tab) == []
+  forget_answers(tab)
+  expect stored_texts(tab) == []
 }
 
 test "forgetting is offered only while there's something to erase, whichever tab erases it" {
@@ -71,8 +69,7 @@ test "forgetting is offered only while there's something to erase, whichever tab
   first.store(:local, "journal", `{broken`)
   _ = pull_until(second, 1)
   expect first.is_visible("Forget my answers")
-  second.click("Forget my answers")
-  second.click("Forget")
+  forget_answers(second)
   expect not first.is_visible("Forget my answers")
 }
 
@@ -130,8 +127,7 @@ test "a round that comes back to a damaged journal gets the notice once its thre
     expect tab.is_visible(notice)
     tab.reload()
     expect tab.is_visible(notice)
-    tab.click("Forget my answers")
-    tab.click("Forget")
+    forget_answers(tab)
   } else {
     tab.press("1")
     expect tab.is_visible(notice)
@@ -152,7 +148,7 @@ test "after a yes to forgetting, only an empty journal is stored, whatever was t
   // Another tab may also put it back while the question is open.
   if each(false, true) { tab.store(:local, "journal", before) }
   tab.click("Forget")
-  expect all_stored(tab) == [empty_journal]
+  expect stored_texts(tab) == [empty_journal]
 }
 
 test "forgetting erases the rounds that were dropped" {
@@ -163,7 +159,6 @@ test "forgetting erases the rounds that were dropped" {
   tab.visit("/?suit=7")
   _ = pull_until(tab, 1)
   tab.click("Bear")
-  tab.click("Forget my answers")
-  tab.click("Forget")
-  expect all_stored(tab) == [empty_journal]
+  forget_answers(tab)
+  expect stored_texts(tab) == [empty_journal]
 }

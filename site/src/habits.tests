@@ -43,7 +43,7 @@ test "a single right answer isn't put as one of one" {
   expect reliance([entry(:sure, :part(:tail))]).ends_with("before your one right answer.")
 }
 
-fn answer(puzzle: Puzzle, off: Int, suspect: Int) -> Entry {
+fn entry_for_naming(puzzle: Puzzle, off: Int, suspect: Int) -> Entry {
   var round = Round(puzzle)
   round.start()
   round.pull(off)
@@ -90,7 +90,7 @@ test "in any suit, an answer counts toward what last cleared a suspect, and noth
     } else {
       [last_match, last_match + 1]
     } {
-      entries = [answer(dealt, off, Int(pick) % dealt.suspects.size)]
+      entries = [entry_for_naming(dealt, off, Int(pick) % dealt.suspects.size)]
       credited = Part.all.filter(part => Tally.of_part(entries, part, :clue) != Tally.of([]))
       expect (off, credited) == (off, Part.all.filter(part => expected[off] == part))
     }
@@ -106,7 +106,7 @@ test "in any suit, a sure answer relies on the part that the page says settled i
     said = clues.timing(dealt, off)
     part =
       Part.all.first_where(part => said.contains("the {part.name} ")) else panic("it names one")
-    expect reliance([answer(dealt, off, dealt.lineup.culprit)])
+    expect reliance([entry_for_naming(dealt, off, dealt.lineup.culprit)])
       .starts_with("You rely most on the {part.name},")
   }
 }

@@ -1,6 +1,9 @@
 import test_tabs { BrowserTab, css, wait }
 
-import ./player { open_after_four_answers, open_suit, pull_until, start_drill, text, window_sizes }
+import ./player {
+  forget_answers, next_suit, open_after_four_answers, open_suit, pull_until, start_drill, text,
+  window_sizes,
+}
 
 with test_tabs
 
@@ -35,8 +38,7 @@ test "a digit that's still held from the last suit doesn't answer the next" {
   tab = open_suit(5)
   _ = pull_until(tab, 1)
   tab.key_down("5")
-  tab.click("Next suit")
-  wait(500ms)
+  next_suit(tab)
   tab.click("Pull the thread")
   tab.key_repeat("5")
   expect text(tab, "#message h2") == "Stop as early as you dare."
@@ -88,8 +90,7 @@ test "the space bar still presses the notebook's buttons" {
 
 test "the space bar pulls the thread after the answers have been forgotten" {
   tab = open_after_four_answers()
-  tab.click("Forget my answers")
-  tab.click("Forget")
+  forget_answers(tab)
   tab.press("space")
   expect text(tab, "#message h2") == "Stop as early as you dare."
 }

@@ -1,7 +1,8 @@
 import test_tabs { BrowserTab, css, wait }
 
 import ./player {
-  open_on_journal, open_after_four_answers, open_suit, pull_exactly, pull_until, text, window_sizes,
+  forget_answers, open_after_four_answers, open_on_journal, open_suit, play_suit,
+  pull_seven_stitches, pull_until, text, window_sizes,
 }
 
 with test_tabs
@@ -36,8 +37,7 @@ test "answers are forgotten only after a yes" {
   tab.click("Forget my answers")
   tab.click("Cancel")
   expect text(tab, "#score") == "This evening 1,500"
-  tab.click("Forget my answers")
-  tab.click("Forget")
+  forget_answers(tab)
   tab.reload()
   expect text(tab, "#score, #totals, .part-label:has(strong)") == "This evening 0"
 }
@@ -76,13 +76,6 @@ test "in any window, each drill's button is wholly inside its cell, which would 
   }
 }
 
-fn answer(tab: BrowserTab, number: Int, off: Int, suspect: Str) {
-  tab.visit("/?suit={number}")
-  tab.set_frame_rate(10)
-  pull_exactly(tab, off)
-  tab.click(suspect)
-}
-
 // The table's rows that have any answers, under this lens.
 fn counted(tab: BrowserTab, lens: Str) -> List<Text> {
   tab.click(lens)
@@ -92,7 +85,7 @@ fn counted(tab: BrowserTab, lens: Str) -> List<Text> {
 test "a sure answer is credited to the part that settled it, even if the culprit's isn't showing" {
   set_time_limit(120s)
   tab = open_suit(10)
-  answer(tab, 10, 215, "Wolf")
+  play_suit(tab, 10, 215, "Wolf")
   expect text(tab, "#stake") == "+685 points"
   expect text(tab, "#message p").ends_with("the tail had settled it.")
   expect text(tab, "#reliance")
@@ -113,7 +106,7 @@ test "the clue changes on the very stitch that clears a suspect" {
   )
 
   tab = open_suit(40218)
-  answer(tab, 40218, off, "Curly-tailed Stag")
+  play_suit(tab, 40218, off, "Curly-tailed Stag")
   expect text(tab, "#message em") == "Lucky!" and text(tab, "#reliance").starts_with(opening)
   expect counted(tab, "Latest clue").join(" | ") == rows
 }
@@ -121,7 +114,7 @@ test "the clue changes on the very stitch that clears a suspect" {
 test "a wrong answer has a clue, which is the first in the lineup's if a stitch cleared several" {
   set_time_limit(120s)
   tab = open_suit(30)
-  answer(tab, 30, 20, "Goat")
+  play_suit(tab, 30, 20, "Goat")
   expect text(tab, "#strands li").contains("Antlered Wolf Cleared by the horns at 14")
   expect text(tab, "#strands li").contains("Long-eared Fox Cleared by the ears at 14")
   expect counted(tab, "Latest clue") == ["Horns 0 0 1 0%"]
@@ -130,9 +123,9 @@ test "a wrong answer has a clue, which is the first in the lineup's if a stitch 
 test "an answer with no clue is still among the right answers and the totals" {
   set_time_limit(240s)
   tab = open_suit(10)
-  answer(tab, 10, 215, "Wolf")
-  answer(tab, 7, 140, "Bear")
-  answer(tab, 40218, 7, "Curly-tailed Stag")
+  play_suit(tab, 10, 215, "Wolf")
+  play_suit(tab, 7, 140, "Bear")
+  play_suit(tab, 40218, 7, "Curly-tailed Stag")
   expect text(tab, "#reliance")
     == "You rely most on the tail, the latest clue before 2 of your 3 right answers."
   expect tab.has_text(css("#totals"), "In all: 2 sure, 1 lucky and 0 wrong.")
@@ -165,7 +158,7 @@ test "a long journal gets its clues while the game is played, even if its storag
   set_time_limit(120s)
   tab = open_on_journal(old_journal(List.filled(200, Text(old_wolf))))
   tab.set_storage_full(each(false, true))
-  expect pull_until(tab, 1) == 7
+  pull_seven_stitches(tab)
   tab.click("Stag")
   expect text(tab, "#reliance") == "Finding the clues of your earlier answers…"
   wait(5s)
@@ -189,8 +182,7 @@ test "an answer that an older page saves in another tab gets its clue too" {
 test "answers that are forgotten while their clues are being found stay forgotten" {
   tab = open_on_journal(old_journal(List.filled(200, Text(old_wolf))))
   expect text(tab, "#reliance") == "Finding the clues of your earlier answers…"
-  tab.click("Forget my answers")
-  tab.click("Forget")
+  forget_answers(tab)
   wait(5s)
   _ = pull_until(tab, 1)
   tab.reload()
@@ -208,9 +200,9 @@ fn blind_spots_shown(tab: BrowserTab) -> Text {
 test "a part is overlooked by a counted answer, and not by a second one to that suit" {
   set_time_limit(120s)
   tab = open_suit(40218)
-  answer(tab, 40218, 158, "Soft-pawed Camel")
+  play_suit(tab, 40218, 158, "Soft-pawed Camel")
   expect blind_spots_shown(tab) == "Your blind spot is the face. | Face 1 –"
-  answer(tab, 40218, 158, "Wolf")
+  play_suit(tab, 40218, 158, "Wolf")
   expect text(tab, "#message p").starts_with("The face had cleared the Wolf at stitch 13.")
   expect blind_spots_shown(tab) == "Your blind spot is the face. | Face 1 –"
 }
@@ -221,22 +213,22 @@ test "a fair guess overlooks nothing, but the same answer does a stitch later" {
     each((402, "No blind spot so far."), (403, "Your blind spot is the back. | Back 1 –"))
 
   tab = open_suit(40218)
-  answer(tab, 40218, off, "Humped Stag")
+  play_suit(tab, 40218, off, "Humped Stag")
   expect blind_spots_shown(tab) == shown
 }
 
 test "the blind spot goes by what's overlooked, and then by the delay" {
   set_time_limit(360s)
   tab = open_suit(10)
-  answer(tab, 10, 215, "Wolf")
-  answer(tab, 7, 141, "Bear")
-  answer(tab, 8, 380, "Portly Goat")
-  answer(tab, 40218, 403, "Curly-tailed Stag")
+  play_suit(tab, 10, 215, "Wolf")
+  play_suit(tab, 7, 141, "Bear")
+  play_suit(tab, 8, 380, "Portly Goat")
+  play_suit(tab, 40218, 403, "Curly-tailed Stag")
   expect blind_spots_shown(tab) == "Your blind spot is the belly. | Belly 0 20 | Tail 0 11"
-  answer(tab, 30, 100, "Goat")
+  play_suit(tab, 30, 100, "Goat")
   expect blind_spots_shown(tab)
     == "Your blind spot is the horns. | Horns 1 – | Belly 0 20 | Tail 0 11"
-  answer(tab, 123, 800, "Cat-tailed Unicorn")
+  play_suit(tab, 123, 800, "Cat-tailed Unicorn")
   expect blind_spots_shown(tab)
     == "Your blind spot is the tail. | Horns 1 – | Belly 0 20 | Tail 1 11"
 }

@@ -1,9 +1,10 @@
-import test_tabs { BrowserTab, TestColor, css, role, wait }
+import test_tabs { BrowserTab, TestColor, css, role }
 
 import ./animal { Animal }
 import ./grid { Cell }
 import ./player {
-  cell_color, cells_colored, ink, open_suit, pull_exactly, pull_until, sample, text,
+  cell_color, cells_colored, ink, open_suit, pull_exactly, pull_seven_stitches, pull_until, sample,
+  text,
 }
 import ./puzzle { deal }
 
@@ -29,7 +30,7 @@ test "the pen shows the culprit where the wool has gone, and wool everywhere els
 
 test "after an answer, the pen marks the stop and the stitch that clears a chosen suspect" {
   tab = open_suit(5)
-  expect pull_until(tab, 1) == 7
+  pull_seven_stitches(tab)
   tab.click("Fox")
   expect tab.is_visible(role(:img, "The Fox, out of its suit"))
   expect text(tab, "#legend .patch") == "Where the Portly Fox differs"

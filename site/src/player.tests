@@ -1,12 +1,16 @@
-// Steps that the page tests share. They use these puzzles, in which the culprit has a star.
+// Steps that the page tests share. They mostly play these suits, in which the culprit has a star.
 //
 // 5, from the hat: Wolf, Long-eared Wolf, Goat, Portly Goat, *Fox, Portly Fox
 // 6, from the socks: *Bull, One-horned Bull, Unicorn, Long-eared Unicorn, Camel, Goat-horned Camel
 // 7, from the tail: *Bear, Cat-tailed Bear, Stag, Cat-tailed Stag, Camel, Fox-tailed Camel
 // 8, from the nose: three camels, three bears, Goat, *Portly Goat, Curly-tailed Goat
+// 10, from the hat: *Wolf, Cat-tailed Wolf, Goat, Maned Goat, Fox, Bull-horned Fox
+// 30, from the hat: Wolf, Antlered Wolf, Goat, One-horned Goat, *Fox, Long-eared Fox
 // 38, from the nose: nine suspects, with the *Wolf-jawed Fox
+// 123, from the nose: three foxes, *Unicorn, Cat-tailed Unicorn, Tusked Unicorn, three cats
+// 40218, from the nose: three camels, Stag, *Curly-tailed Stag, Humped Stag, three wolves
 import json
-import test_tabs { BoundingBox, BrowserTab, TestColor, css, open_blank_tab, open_tab, wait }
+import test_tabs { BoundingBox, BrowserTab, TestColor, css, open_blank_tab, wait }
 
 import ./anatomy { Part }
 import ./grid { Cell }
@@ -15,9 +19,24 @@ import ./paint { Frame }
 import ./puzzle { Number }
 import ./round { Verdict }
 
+pub const welcome = "Welcome back. So, who’s in there?"
+
+// What `status` gives for a suit that hasn't been met.
+pub const fresh = "900 stitches left | That is not a sheep."
+
+// Every frame has to be painted, so tests run faster with few of them.
+const frames_per_second = 10
+
+pub fn go_to(tab: BrowserTab, address: Str) {
+  tab.visit(address)
+  tab.set_frame_rate(frames_per_second)
+}
+
+pub fn go_to_suit(tab: BrowserTab, number: Int) { go_to(tab, "/?suit={number}") }
+
 pub fn open_suit(number: Int) -> BrowserTab {
-  tab = open_tab("/?suit={number}")
-  tab.set_frame_rate(10)
+  tab = open_blank_tab()
+  go_to_suit(tab, number)
   tab
 }
 
@@ -25,8 +44,7 @@ pub fn open_suit(number: Int) -> BrowserTab {
 pub fn open_on_journal(saved: Str) -> BrowserTab {
   tab = open_blank_tab()
   tab.store(:local, "journal", saved)
-  tab.visit("/?suit=7")
-  tab.set_frame_rate(10)
+  go_to_suit(tab, 7)
   tab
 }
 
@@ -44,6 +62,8 @@ pub fn is_on_screen(box: BoundingBox, width: Int, height: Int) -> Bool {
 
 pub fn text(tab: BrowserTab, selector: Str) -> Text { tab.texts(css(selector)).join(" | ") }
 
+pub fn status(tab: BrowserTab) -> Text { text(tab, "#stake, #message h2") }
+
 pub fn balls(tab: BrowserTab) -> List<Text> {
   List.filled_by(5, i => tab.name_of(css(".scoreboard li:nth-child({i + 1})")))
 }
@@ -59,6 +79,10 @@ pub fn pull_until(tab: BrowserTab, stitches: Int) -> Int {
 
   stitches_off(tab)
 }
+
+// Leaves the thread running after half a second. It starts at 14 stitches a second, so 7 are off,
+// and a right answer earns 893.
+pub fn pull_seven_stitches(tab: BrowserTab) { expect pull_until(tab, 1) == 7 }
 
 // Leaves the thread running, with exactly this many stitches off.
 pub fn pull_exactly(tab: BrowserTab, stitches: Int) {
@@ -83,6 +107,18 @@ pub fn stop_at(tab: BrowserTab, stitches: Int) {
   tab.click("Stop the thread")
 }
 
+// Opens a suit's link, and names this suspect when exactly `off` stitches have come off.
+pub fn play_suit(tab: BrowserTab, number: Int, off: Int, suspect: Str) {
+  go_to_suit(tab, number)
+  pull_exactly(tab, off)
+  tab.click(suspect)
+}
+
+pub fn forget_answers(tab: BrowserTab) {
+  tab.click("Forget my answers")
+  tab.click("Forget")
+}
+
 pub fn start_drill(tab: BrowserTab, part: Str) {
   tab.click("Blind spots")
   tab.click("Drill the {part}")
@@ -92,6 +128,10 @@ pub fn start_drill(tab: BrowserTab, part: Str) {
 pub fn next_suit(tab: BrowserTab) {
   tab.click("Next suit")
   wait(500ms)
+}
+
+pub fn all_stored(tab: BrowserTab) -> Map<Text, Text> {
+  Map.of(tab.stored_keys(:local), key => (key, tab.stored(:local, key) else ""))
 }
 
 // The number of the suit whose thread was pulled last.
@@ -162,7 +202,7 @@ pub fn store_answers(tab: BrowserTab, entries: [Entry]) {
   tab.store(:local, "journal", json.encode(saved))
 }
 
-fn answer(
+fn saved_answer(
   number: Int,
   verdict: Verdict,
   points: u16,
@@ -175,10 +215,10 @@ fn answer(
 
 pub fn open_after_four_answers() -> BrowserTab {
   entries = [
-    answer(1, :sure, 300, 20, [:ears, :face], :face),
-    answer(2, :sure, 400, 90, [:ears, :face], :face),
-    answer(3, :wrong, 0, -400, [:horns, :ears], :ears),
-    answer(4, :lucky, 800, -50, [:tail], :tail),
+    saved_answer(1, :sure, 300, 20, [:ears, :face], :face),
+    saved_answer(2, :sure, 400, 90, [:ears, :face], :face),
+    saved_answer(3, :wrong, 0, -400, [:horns, :ears], :ears),
+    saved_answer(4, :lucky, 800, -50, [:tail], :tail),
   ]
 
   tab = open_suit(7)

@@ -1,12 +1,12 @@
 import test_tabs { BrowserTab }
 
-import ./player { name_suspect, next_suit, open_suit, pull_until, text }
+import ./player { name_suspect, next_suit, open_suit, pull_seven_stitches, pull_until, text }
 
 with test_tabs
 
 fn answer_suit_7() -> BrowserTab {
   tab = open_suit(7)
-  expect pull_until(tab, 1) == 7
+  pull_seven_stitches(tab)
   tab.click("Bear")
   tab
 }

@@ -1,7 +1,9 @@
 import test_tabs { wait }
 
 import ./journal { Entry }
-import ./player { balls, open_suit, pull_until, store_answers, text }
+import ./player {
+  balls, next_suit, open_suit, pull_seven_stitches, pull_until, status, store_answers, text,
+}
 
 with test_tabs
 
@@ -11,7 +13,7 @@ test "five answers make an evening, and the next starts from nothing" {
   for (number, answer) in [(5, "Fox"), (6, "Camel"), (7, "Bear"), (8, "Goat"), (9, "Bull")] {
     expect text(tab, "#nightfall, #best") == ""
     tab.visit("/?suit={number}")
-    expect pull_until(tab, 1) == 7
+    pull_seven_stitches(tab)
     tab.click(answer)
   }
 
@@ -82,14 +84,13 @@ test "a suit that's dropped unanswered can't be scored by opening its link again
   _ = pull_until(tab, 204)
   tab.visit("/?suit=7")
   warning = text(tab, "#message h2")
-  expect pull_until(tab, 1) == 7
+  pull_seven_stitches(tab)
   tab.click("Bear")
   expect text(tab, "#score, #totals") == "This evening 0" and balls(tab)[0] == "unanswered"
   expect warning == "Your round of this suit is waiting."
     and text(tab, "#stake") == "893 not counted"
 
-  tab.click("Next suit")
-  wait(500ms)
+  next_suit(tab)
   _ = pull_until(tab, 1)
   tab.press("1")
   expect balls(tab)[0] != "unanswered" and text(tab, "#stake").ends_with("points")
@@ -113,7 +114,8 @@ test "a suit still counts if it was only looked at, or if another one was droppe
   tab.visit("/?suit=5")
   _ = pull_until(tab, 1)
   tab.visit("/?suit=7")
-  expect tab.is_visible("That is not a sheep.") and pull_until(tab, 1) == 7
+  expect tab.is_visible("That is not a sheep.")
+  pull_seven_stitches(tab)
   tab.click("Bear")
   expect text(tab, "#score, #stake") == "This evening 893 | +893 points"
 }
@@ -131,7 +133,7 @@ test "a journal from before pulls were saved keeps its answers, and they can't b
 test "a round can be played when its pull can't be saved" {
   tab = open_suit(7)
   tab.set_storage_full(true)
-  expect pull_until(tab, 1) == 7
+  pull_seven_stitches(tab)
   tab.click("Bear")
-  expect text(tab, "#stake, #message h2") == "+893 points | Lucky! It was the Bear."
+  expect status(tab) == "+893 points | Lucky! It was the Bear."
 }

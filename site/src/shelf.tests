@@ -2,24 +2,15 @@ import test_tabs { BrowserTab, css, open_blank_tab, open_tab, wait }
 
 import ./grid { Cell }
 import ./player {
-  cells_colored, ink, is_on_screen, next_suit, open_after_four_answers, open_suit, pull_exactly,
-  pull_straight_to, pull_until, run_on_to, sample, saved_round, start_drill, stitches_off, stop_at,
-  text, window_sizes,
+  cells_colored, forget_answers, fresh, go_to, go_to_suit, ink, is_on_screen, next_suit,
+  open_after_four_answers, open_suit, pull_exactly, pull_seven_stitches, pull_straight_to,
+  pull_until, run_on_to, sample, saved_round, start_drill, status, stitches_off, stop_at, text,
+  welcome, window_sizes,
 }
 import ./scenery { frame }
 import ./puzzle
 
 with test_tabs
-
-const welcome = "Welcome back. So, who’s in there?"
-const fresh = "900 stitches left | That is not a sheep."
-
-fn status(tab: BrowserTab) -> Text { text(tab, "#stake, #message h2") }
-
-fn go_to(tab: BrowserTab, address: Str) {
-  tab.visit(address)
-  tab.set_frame_rate(10)
-}
 
 test "a stopped dare comes back after a reload, and counts" {
   set_time_limit(120s)
@@ -86,7 +77,7 @@ test "an answered round doesn't come back, and one that wouldn't have counted st
   tab.click("Bear")
   tab.reload()
   expect status(tab) == fresh and text(tab, "#score") == "This evening 759"
-  go_to(tab, "/?suit=7")
+  go_to_suit(tab, 7)
   stop_at(tab, 200)
   tab.reload()
   expect status(tab) == "700 stitches left | {welcome}"
@@ -98,13 +89,13 @@ test "a link deals its own suit, and the round waits until another thread is pul
   set_time_limit(240s)
   tab = open_suit(10)
   stop_at(tab, 215)
-  go_to(tab, "/?suit=10")
+  go_to_suit(tab, 10)
   expect status(tab) == "900 stitches left | Your round of this suit is waiting."
-  go_to(tab, "/?suit=8")
+  go_to_suit(tab, 8)
   expect status(tab) == fresh and tab.is_visible("Portly Goat")
   go_to(tab, "/")
   expect status(tab) == "685 stitches left | {welcome}"
-  go_to(tab, "/?suit=8")
+  go_to_suit(tab, 8)
   stop_at(tab, 380)
   tab.reload()
   expect status(tab) == "520 stitches left | {welcome}"
@@ -118,7 +109,7 @@ test "a drill's round isn't kept, and its pull drops the one that was" {
   set_time_limit(120s)
   tab = open_suit(10)
   if each(false, true) { stop_at(tab, 7) }
-  go_to(tab, "/?suit=7")
+  go_to_suit(tab, 7)
   start_drill(tab, "horns")
   stop_at(tab, 7)
   tab.reload()
@@ -132,10 +123,9 @@ test "forgetting the answers leaves the round" {
   tab = open_suit(7)
   pull_exactly(tab, 141)
   tab.click("Bear")
-  go_to(tab, "/?suit=30")
+  go_to_suit(tab, 30)
   stop_at(tab, 100)
-  tab.click("Forget my answers")
-  tab.click("Forget")
+  forget_answers(tab)
   tab.reload()
   expect status(tab) == "800 stitches left | {welcome}"
   tab.click("Fox")
@@ -188,7 +178,7 @@ test "once a save has failed, neither an earlier stitch nor an earlier round com
   _ = pull_until(tab, 1)
   before = records(tab)
   failing = each("stitch", "stop", "pull")
-  if failing == "pull" { go_to(tab, "/?suit=8") }
+  if failing == "pull" { go_to_suit(tab, 8) }
   tab.set_storage_full(true)
   if failing == "stitch" { wait(1s) } else { tab.click(css("#advance")) }
   go_to(tab, "/")
@@ -199,7 +189,7 @@ test "of two tabs' rounds, the one that was pulled last is kept, whatever the ot
   set_time_limit(120s)
   (first, second) = (open_suit(each(5, 7)), open_suit(7))
   _ = pull_until(first, 20)
-  expect pull_until(second, 1) == 7
+  pull_seven_stitches(second)
   second.click("Stop the thread")
   wait(500ms)
   first.click("Stop the thread")
@@ -228,8 +218,8 @@ fn open_twice() -> (BrowserTab, BrowserTab) {
   first = open_suit(7)
   _ = pull_until(first, 1)
   first.hide()
-  second = open_tab("/")
-  second.set_frame_rate(10)
+  second = open_blank_tab()
+  go_to(second, "/")
   (first, second)
 }
 
@@ -265,7 +255,7 @@ test "two tabs that have one round pull its thread at the usual pace, and a stop
 test "a tab that hasn't heard how far its round has gone finds out before it moves" {
   set_time_limit(120s)
   tab = open_suit(7)
-  expect pull_until(tab, 1) == 7
+  pull_seven_stitches(tab)
   (key, saved) = saved_round(tab)
   tab.store(:local, key, saved.replace(`"off":7`, `"off":300`), is_heard: false)
   (control, stake) = each(("Stop the thread", "600 stitches left"), ("Bear", "+600 points"))
@@ -275,7 +265,7 @@ test "a tab that hasn't heard how far its round has gone finds out before it mov
 
 test "a stop that another tab saves over is saved again, and no wool comes back" {
   tab = open_suit(7)
-  expect pull_until(tab, 1) == 7
+  pull_seven_stitches(tab)
   (key, running) = saved_round(tab)
   tab.click("Stop the thread")
   tab.store(:local, key, running.replace(`"off":7`, `"off":8`))
@@ -358,10 +348,7 @@ test "a dropped round's two background tabs share its thread, even once answers 
   set_time_limit(240s)
   [peeking, answering] = play_a_dare_over(2) else panic("there are two")
   peeking.show()
-  if each(false, true) {
-    peeking.click("Forget my answers")
-    peeking.click("Forget")
-  }
+  if each(false, true) { forget_answers(peeking) }
 
   run_on_to(peeking, 300)
   peeking.close()

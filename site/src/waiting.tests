@@ -2,7 +2,8 @@
 import test_tabs { BrowserTab, css, wait }
 
 import ./player {
-  is_on_screen, open_suit, pull_straight_to, start_drill, stop_at, text, window_sizes,
+  forget_answers, go_to_suit, is_on_screen, open_suit, pull_straight_to, start_drill, status,
+  stop_at, text, welcome, window_sizes,
 }
 
 with test_tabs
@@ -12,23 +13,17 @@ const waiting =
 
 fn message(tab: BrowserTab) -> Text { text(tab, "#message :is(h2, p)") }
 
-fn open_link(tab: BrowserTab, number: Int) {
-  tab.visit("/?suit={number}")
-  tab.set_frame_rate(10)
-}
-
 test "a stopped dare's link offers the round back, and pulling it instead spoils both" {
   set_time_limit(120s)
   tab = open_suit(10)
   stop_at(tab, 215)
-  open_link(tab, 10)
+  go_to_suit(tab, 10)
   expect text(tab, "#stake") == "900 stitches left" and message(tab) == waiting
   goes_back = each(true, false)
   if goes_back {
     tab.click("Back to my round")
     expect tab.address() == "/"
-    expect text(tab, "#stake, #message h2")
-      == "685 stitches left | Welcome back. So, who’s in there?"
+    expect status(tab) == "685 stitches left | {welcome}"
   } else {
     stop_at(tab, 215)
   }
@@ -42,11 +37,11 @@ test "a stopped dare's link offers the round back, and pulling it instead spoils
 type Fate = running | stopped | forgotten | answered | replayed | pulled_twice | dropped | drilled
 
 fn bring_about(tab: BrowserTab, fate: Fate) {
-  if fate == :forgotten { open_link(tab, 5) }
+  if fate == :forgotten { go_to_suit(tab, 5) }
   if fate is :forgotten | :replayed {
     pull_straight_to(tab, 141)
     tab.press("1")
-    open_link(tab, 7)
+    go_to_suit(tab, 7)
   }
 
   pull_straight_to(tab, 200)
@@ -54,10 +49,13 @@ fn bring_about(tab: BrowserTab, fate: Fate) {
   match fate {
     :running => tab.hide()
     :stopped | :replayed => tab.click("Stop the thread")
-    :forgotten => for step in ["Stop the thread", "Forget my answers", "Forget"] { tab.click(step) }
+    :forgotten => {
+      tab.click("Stop the thread")
+      forget_answers(tab)
+    }
     :answered => tab.click("Bear")
     :pulled_twice | :dropped | :drilled => {
-      open_link(tab, if fate == :dropped { 5 } else { 7 })
+      go_to_suit(tab, if fate == :dropped { 5 } else { 7 })
       if fate == :drilled { start_drill(tab, "tail") }
       stop_at(tab, 7)
     }
@@ -94,10 +92,10 @@ test "a round that couldn't count anyway isn't offered, and nor is another suit'
   tab = open_suit(7)
   pull_straight_to(tab, 141)
   tab.click("Bear")
-  open_link(tab, 7)
+  go_to_suit(tab, 7)
   stop_at(tab, 200)
   for (number, heading) in [(7, "You’ve met this one before."), (10, "That is not a sheep.")] {
-    open_link(tab, number)
+    go_to_suit(tab, number)
     expect text(tab, "#message h2") == heading and not tab.is_visible("Back to my round")
   }
 }
@@ -105,7 +103,7 @@ test "a round that couldn't count anyway isn't offered, and nor is another suit'
 fn open_on_waiting_round() -> BrowserTab {
   tab = open_suit(10)
   stop_at(tab, 7)
-  open_link(tab, 10)
+  go_to_suit(tab, 10)
   tab
 }
 

@@ -2,7 +2,10 @@
 // late, so both can act on what's out of date, and the later save of a key wins.
 import test_tabs { BrowserTab, open_blank_tab, wait }
 
-import ./player { next_suit, pull_until, run_on_to, start_drill, stitches_off, text }
+import ./player {
+  all_stored, go_to, go_to_suit, next_suit, pull_until, run_on_to, start_drill, status,
+  stitches_off, text, welcome,
+}
 
 with test_tabs
 
@@ -11,10 +14,6 @@ type Windows { first: BrowserTab, second: BrowserTab, agreed: Map<Text, Text> = 
 
 fn Windows.new() -> Windows {
   Windows { first: open_blank_tab(browser: "first"), second: open_blank_tab(browser: "second") }
-}
-
-fn all_stored(tab: BrowserTab) -> Map<Text, Text> {
-  Map.of(tab.stored_keys(:local), key => (key, tab.stored(:local, key) else ""))
 }
 
 // Where both windows have changed a key, the one that's `later` has its way.
@@ -29,16 +28,11 @@ fn Windows.exchange(edit self, later: BrowserTab) {
   }
 }
 
-fn go_to(tab: BrowserTab, address: Str) {
-  tab.visit(address)
-  tab.set_frame_rate(10)
-}
-
 test "an answer stays when the round's other window hears that it's over before hearing why" {
   set_time_limit(120s)
   var windows = Windows()
   Windows { first, second, .. } = copy windows
-  go_to(first, "/?suit=7")
+  go_to_suit(first, 7)
   _ = pull_until(first, 1)
   windows.exchange(first)
   go_to(second, "/")
@@ -78,7 +72,7 @@ type Deed =
 
 // Brings a window to where one more step will do the deed.
 fn get_ready(tab: BrowserTab, deed: Deed) {
-  go_to(tab, if deed == :pull_suit_7 { "/?suit=7" } else { "/?suit=10" })
+  go_to_suit(tab, if deed == :pull_suit_7 { 7 } else { 10 })
   if deed is :pull_in_drill | :finish_drill { start_drill(tab, "tail") }
   if deed is :pull | :pull_suit_7 | :pull_in_drill { return }
   _ = pull_until(tab, 1)
@@ -118,7 +112,7 @@ test "a counted answer stays, whatever else but forgetting another window does a
   Windows { first, second, .. } = copy windows
   get_ready(second, deed)
   windows.exchange(second)
-  go_to(first, "/?suit=7")
+  go_to_suit(first, 7)
   _ = pull_until(first, 1)
   windows.exchange(first)
 
@@ -128,7 +122,7 @@ test "a counted answer stays, whatever else but forgetting another window does a
   expect points_shown(first) > 0 and (points_shown(second) > 0) == (deed == :answer)
 
   // Neither page is still there to put anything right.
-  for tab in [first, second] { go_to(tab, "/?suit=5") }
+  for tab in [first, second] { go_to_suit(tab, 5) }
 
   windows.exchange(if deed == :answer { each(first, second) } else { second })
   for tab in [first, second] { expect text(tab, "#score strong") == total.with_commas() }
@@ -141,10 +135,10 @@ test "a stopped dare comes back though an earlier thread ran on, and both rounds
   set_time_limit(120s)
   var windows = Windows()
   Windows { first, second, .. } = copy windows
-  go_to(first, "/?suit=7")
+  go_to_suit(first, 7)
   _ = pull_until(first, 1)
   windows.exchange(first)
-  go_to(second, "/?suit=10")
+  go_to_suit(second, 10)
   second.click("Pull the thread")
   wait(200ms)
   windows.exchange(first)
@@ -153,8 +147,7 @@ test "a stopped dare comes back though an earlier thread ran on, and both rounds
   run_on_to(second, 215)
   second.click("Stop the thread")
   second.reload()
-  expect text(second, "#stake, #message h2")
-    == "685 stitches left | Welcome back. So, who’s in there?"
+  expect status(second) == "685 stitches left | {welcome}"
   second.click("Wolf")
   expect text(second, "#stake") == "+685 points"
 
@@ -178,7 +171,7 @@ test "the round that comes back is the last to be pulled, whatever another windo
   Windows { first, second, .. } = copy windows
   get_ready(second, deed)
   windows.exchange(second)
-  go_to(first, "/?suit=8")
+  go_to_suit(first, 8)
   _ = pull_until(first, 1)
   first.click("Stop the thread")
   stopped = text(first, "#stake, .name")
@@ -190,7 +183,7 @@ test "the round that comes back is the last to be pulled, whatever another windo
     else => stopped
   }
 
-  go_to(second, "/?suit=5")
+  go_to_suit(second, 5)
   windows.exchange(second)
   expect comes_back(first) == expected
 }
@@ -204,7 +197,7 @@ test "an answered round doesn't come back, whatever its other window does meanwh
   go_to(second, "/")
   carry_out(first, :answer)
   carry_out(second, each(Deed.run_on, Deed.stop))
-  for tab in [first, second] { go_to(tab, "/?suit=5") }
+  for tab in [first, second] { go_to_suit(tab, 5) }
 
   windows.exchange(second)
   expect comes_back(first) == "nothing"
