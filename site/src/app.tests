@@ -43,6 +43,16 @@ test "a right answer is lucky while others still match, and they're pointed out"
   expect tab.has_text(css("#message"), "2 other suspects still matched.")
 }
 
+test "a right answer before any stitch is off earns all 900, and has no stop to mark in the pen" {
+  tab = open_suit(7)
+  tab.click("Pull the thread")
+  tab.click("Bear")
+  expect status(tab) == "+900 points | Lucky! It was the Bear."
+  expect text(tab, "#message p").starts_with("5 other suspects still matched.")
+  expect text(tab, "#stop-mark") == "You stopped at stitch 0"
+  expect text(tab, "#legend li") == "Where the Stag differs | The first stitch to show it"
+}
+
 test "a wrong answer earns nothing, and can't be changed" {
   tab = open_suit(7)
   _ = pull_until(tab, 5)

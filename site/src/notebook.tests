@@ -1,4 +1,4 @@
-import test_tabs { BrowserTab, css, wait }
+import test_tabs { BrowserTab, css, open_blank_tab, wait }
 
 import ./player {
   forget_answers, open_after_four_answers, open_on_journal, open_suit, play_suit,
@@ -30,6 +30,32 @@ test "an answer goes in the notebook with the parts that were showing" {
   expect text(tab, ".part-label:has(strong)") == "Ears 100%"
   expect tab.has_text(css("#totals"), "0 sure, 1 lucky and 0 wrong")
   expect tab.has_text(css("#totals"), "stop {630 - off} stitches before")
+}
+
+test "the totals say when the usual stop is just at the decisive stitch, or one after it" {
+  set_time_limit(120s)
+  tab = open_blank_tab()
+  play_suit(tab, 7, 138, "Bear")
+  expect text(tab, "#stake") == "+762 points"
+  expect text(tab, "#totals").ends_with("You typically stop just as the evidence becomes decisive.")
+  play_suit(tab, 10, 197, "Wolf")
+  expect text(tab, "#score") == "This evening 1,465"
+  expect text(tab, "#totals")
+    .ends_with("You typically stop 1 stitch after the evidence becomes decisive.")
+}
+
+test "sorting by the share of right answers leaves the parts with none last, either way" {
+  set_time_limit(120s)
+  tab = open_blank_tab()
+  play_suit(tab, 7, 141, "Bear")
+  play_suit(tab, 30, 100, "Goat")
+  tab.click("Latest clue")
+  (ears, tail) = ("Ears 0 0 1 0%", "Tail 1 0 0 100%")
+  unanswered = ["Horns", "Face", "Neck", "Back", "Belly", "Legs"].map(part => "{part} 0 0 0 –")
+  for (first, second) in [(ears, tail), (tail, ears)] {
+    tab.click("Right")
+    expect tab.texts(css("tbody tr")) == [Text(first), Text(second)] + unanswered
+  }
 }
 
 test "answers are forgotten only after a yes" {

@@ -1,8 +1,9 @@
-import test_tabs { wait }
+import test_tabs { open_blank_tab, wait }
 
 import ./journal { Entry }
 import ./player {
-  balls, next_suit, open_suit, pull_seven_stitches, pull_until, status, store_answers, text,
+  balls, fresh, next_suit, open_suit, play_suit, pull_exactly, pull_seven_stitches, pull_until,
+  status, store_answers, text,
 }
 
 with test_tabs
@@ -78,6 +79,22 @@ test "an evening that falls short isn't called the best" {
   expect text(tab, "#best, #nightfall") == "Best 500 | Evening over 400"
 }
 
+test "an evening that ties with the best is called the best too" {
+  set_time_limit(120s)
+  tab = open_blank_tab()
+
+  // Only the first answer of each evening is right.
+  for evening in [
+    [(5, "Fox"), (7, "Stag"), (10, "Goat"), (30, "Goat"), (123, "Fox")],
+    [(15, "Wolf"), (20, "Fox"), (25, "Fox"), (35, "Fox"), (40, "Fox")],
+  ] {
+    for (number, suspect) in evening { play_suit(tab, number, 0, suspect) }
+
+    expect balls(tab) == ["lucky", "wrong", "wrong", "wrong", "wrong"]
+    expect text(tab, "#nightfall") == "Your best evening 900"
+  }
+}
+
 test "a suit that's dropped unanswered can't be scored by opening its link again" {
   set_time_limit(120s)
   tab = open_suit(7)
@@ -136,4 +153,16 @@ test "a round can be played when its pull can't be saved" {
   pull_seven_stitches(tab)
   tab.click("Bear")
   expect status(tab) == "+893 points | Lucky! It was the Bear."
+}
+
+test "an answer that can't be saved is shown and reported, and is gone after a reload" {
+  set_time_limit(120s)
+  tab = open_suit(7)
+  pull_exactly(tab, 141)
+  tab.set_storage_full(true)
+  tab.click("Bear")
+  expect text(tab, "#score, #stake") == "This evening 759 | +759 points"
+  expect tab.is_visible("Your changes couldn't be saved on this device.")
+  tab.reload()
+  expect text(tab, "#score") == "This evening 0" and status(tab) == fresh
 }

@@ -70,6 +70,27 @@ test "a running thread runs on from where it was, however long the page was clos
   expect text(later, "#score, #stake") == "This evening {900 - stop} | +{900 - stop} points"
 }
 
+test "a thread that has run out comes back with no wool, and can still be answered" {
+  set_time_limit(240s)
+  tab = open_suit(10)
+  _ = pull_until(tab, 900)
+  tab.reload()
+  expect status(tab) == "0 stitches left | {welcome}"
+  tab.click("Wolf")
+  expect status(tab) == "+0 points | Well spotted! It was the Wolf."
+  expect text(tab, "#message p") == "You stopped 705 stitches after the tail had settled it."
+}
+
+test "a mistyped link is no link, so it brings the round back" {
+  set_time_limit(120s)
+  tab = open_suit(10)
+  stop_at(tab, 215)
+  go_to(tab, "/?suit=7.")
+  expect status(tab) == "685 stitches left | {welcome}"
+  tab.click("Wolf")
+  expect text(tab, "#stake") == "+685 points"
+}
+
 test "an answered round doesn't come back, and one that wouldn't have counted still doesn't" {
   set_time_limit(120s)
   tab = open_suit(7)
@@ -355,6 +376,32 @@ test "a dropped round's two background tabs share its thread, even once answers 
   answering.show()
   answering.click("Bear")
   expect text(answering, "#stake") == "+600 points"
+}
+
+// Players have these keys and forms in their browsers, so if this fails, mend the code.
+test "a saved journal, receipt and round open together" {
+  tab = open_blank_tab()
+  for (key, saved) in [
+    ("journal", `{"entries":[],"pulls":[7,10],"last_drills":[["neck",3]]}`),
+    (
+      "journal.answer/7",
+      `{"number":7,"verdict":"sure","points":759,"lag":3,"showing":["tail"],"clue":{"part":"tail"}}`,
+    ),
+    ("round.answered", "a"),
+    ("round.pulled", "b"),
+    ("round/b", `{"id":"b","number":10,"off":215,"is_stopped":true}`),
+  ] {
+    tab.store(:local, key, saved)
+  }
+
+  go_to(tab, "/")
+  expect text(tab, "#score") == "This evening 759"
+    and status(tab) == "685 stitches left | {welcome}"
+  tab.click("Wolf")
+  expect text(tab, "#score") == "This evening 1,444"
+  tab.click("Blind spots")
+  rows = tab.texts(css("tbody tr"))
+  expect rows.has("Tail 0 11 – Drill") and rows.has("Neck 0 – 3 of 5 sure Drill")
 }
 
 const older_round = `{"id":"a","number":7,"off":150,"is_stopped":false}`
