@@ -1,6 +1,7 @@
 import widgets/dialog
 import widgets/toasts
 
+import ./answers
 import ./controls { Controls }
 import ./current
 import ./game
@@ -9,7 +10,6 @@ import ./keys
 import ./notebook { Notebook }
 import ./pen { Pen }
 import ./puzzle { Puzzle }
-import ./receipts
 import ./round { Round }
 import ./scoreboard { Nightfall, Scoreboard }
 import ./shelf
@@ -24,7 +24,7 @@ claim never uses Journal.add except [Journal.record]
 
 // A round that comes back adds nothing to the evening or the notebook until a suspect is chosen.
 claim never uses Journal.record except [game.choose]
-claim never uses receipts.write except [game.choose]
+claim never uses answers.write_receipt except [game.choose]
 
 // No pull is noted as a round comes back or runs on.
 claim never uses Journal.note_pull except [game.start]
@@ -54,7 +54,7 @@ view Page() {
       if current.round.verdict() is not none {
         <Timeline round={current.round}/>
       }
-      <Notebook entries={game.history.entries}/>
+      <Notebook entries={answers.history.entries}/>
       <toasts.ToastList/>
     </div>
     <dialog.ConfirmDialog/>

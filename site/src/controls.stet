@@ -1,4 +1,5 @@
 // The bar under the pen: what's at stake, what to do next, and the main button.
+import ./answers
 import ./clues
 import ./current
 import ./game
@@ -72,7 +73,7 @@ view Message() {
     >
       "Back to my round"
     </button>
-  } else if current.round.phase == :ready and game.history.has_met(current.round.puzzle.number) {
+  } else if current.round.phase == :ready and answers.history.has_met(current.round.puzzle.number) {
     <h2>"You’ve met this one before."</h2>
     <p>"Unravel it again if you like, but no more answers to it will count."</p>
   } else if current.round.phase == :ready {

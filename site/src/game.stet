@@ -6,47 +6,14 @@ import widgets/dialog
 import widgets/toasts
 
 import ./anatomy { Part }
+import ./answers
 import ./clues
 import ./current
 import ./dare { linked_number }
 import ./drill { Drill }
-import ./journal { Clue, Entry, Journal }
+import ./journal { Entry }
 import ./puzzle { Number, Puzzle, rounds_per_evening }
-import ./receipts
 import ./shelf
-
-const journal_key = "journal"
-live saved = storage.slot(journal_key, Journal())
-
-// The slot keeps text that it couldn't read here, once it has saved over it.
-live damaged_copy = storage.slot("{journal_key}.unread", Text(), from_text: any_text)
-
-fn any_text(text: Str) -> Text? { Text(text) }
-
-// The clues of answers that were saved without one. They're saved along with the next pull, since a
-// save of their own might land on top of an answer from another tab.
-var found_clues = Map<Entry, Clue>()
-
-pub live history = restored(@saved.value, receipts.all).with_clues(@found_clues)
-pub live evening = @history.evening(current.round.puzzle.number)
-
-fn restored(take saved: Journal, copies: [Entry]) -> Journal {
-  var whole = saved
-  whole.restore(copies)
-  whole
-}
-
-// Changes the journal, once any answers that another window has saved over are back in it.
-fn save<R: Owned>(change: pure fn(edit Journal) -> R) -> R {
-  copies = receipts.read()
-  outcome = @saved.change(it => {
-    it.restore(copies)
-    change(edit it)
-  })
-
-  receipts.keep_latest(@saved.value.entries)
-  outcome
-}
 
 // How many stitches' worth of thread has been wound, including part of the next.
 pub live wound = max(@wound_here, F64(current.round.off))
@@ -66,7 +33,7 @@ pub var drill: Drill? = none
 tested claim if @drill is some(drill) { drill.suits.last() == current.round.puzzle.number }
 
 pub fn first_puzzle() -> Puzzle {
-  puzzle.deal(linked_number() else fresh_number(@history.entries.size))
+  puzzle.deal(linked_number() else fresh_number(answers.history.entries.size))
 }
 
 fn fresh_number(rounds_played: Int) -> Number {
@@ -77,7 +44,7 @@ fn fresh_number(rounds_played: Int) -> Number {
 // Whether the suit in the pen is a link's, and has a round waiting that could still count.
 pub live has_waiting_round = current.round.phase == :ready
   and shelf.waiting == current.round.puzzle.number
-  and @history.can_count(current.round.puzzle.number)
+  and answers.history.can_count(current.round.puzzle.number)
 
 // A round can only come back as the page opens.
 pub fn go_back_to_round() { window.location.assign("/") }
@@ -97,13 +64,7 @@ pub action advance() {
 }
 
 fn start() {
-  number = current.round.puzzle.number
-  found = @found_clues
-  save(it => {
-    it = it.with_clues(found)
-    it.note_pull(number)
-  })
-
+  answers.note_pull(current.round.puzzle.number)
   current.play(:start)
   shelf.begin(current.round, @drill)
 
@@ -133,14 +94,14 @@ fn catch_up() {
 
 fn deal_next() {
   if edit @drill is some(drill) and drill.outcome() is none {
-    put_in_pen(drill.deal(@history, Random.below(puzzle.number_limit)))
+    put_in_pen(drill.deal(answers.history, Random.below(puzzle.number_limit)))
   } else {
     carry_on_evening()
   }
 }
 
 fn carry_on_evening() {
-  number = @drill?.put_aside else fresh_number(@history.entries.size)
+  number = @drill?.put_aside else fresh_number(answers.history.entries.size)
   @drill = none
   put_in_pen(puzzle.deal(number))
 }
@@ -178,13 +139,7 @@ pub fn choose(suspect: Int) {
     has_double = shelf.has_double(current.round)
     shelf.finish()
     if edit @drill is some(drill) { drill.note_answer(entry.verdict) }
-    under_way = @drill
-    @has_counted = save(it => {
-      if has_double { it.note_two_pulls(entry.number) }
-      it.record(entry, under_way)
-    })
-
-    if @has_counted { receipts.write(entry) }
+    @has_counted = answers.record(entry, @drill, has_double)
     @compared = if is_culprit { clues.closest_rival(current.round.puzzle) } else { suspect }
   } else if current.round.verdict() is not none {
     @compared = if is_culprit { none } else { suspect }
@@ -213,39 +168,17 @@ task unravel {
   }
 }
 
-const clues_per_frame = 5
-live lacking_clues = @history.entries.filter(entry => entry.lacks_clue())
-
-// A long journal takes seconds, so this goes a little at a time, and the game can be played
-// meanwhile.
-task find_old_clues {
-  restart on @lacking_clues
-
-  var found = @found_clues
-  for i, entry in copy @lacking_clues {
-    if i > 0 and i % clues_per_frame == 0 { _ = await Window.next_frame() }
-    found[entry] = entry.find_clue()
-  }
-
-  @found_clues = found
-}
-
 // A round that comes back is past its pull, so its notice waits for the thread to stop.
-var has_returned_to_damage = shelf.returned is not none and @saved.is_unreadable
+var has_returned_to_damage = shelf.returned is not none and answers.is_unreadable
 
 // Stopping this takes the toast away, so it never covers a suit that's unraveling.
 task report_damage {
-  run while (@saved.is_unreadable and current.round.phase == :ready)
+  run while (answers.is_unreadable and current.round.phase == :ready)
     or (@has_returned_to_damage and current.round.phase != :unraveling)
 
   message = "Your saved answers couldn’t be read, so the notebook starts again."
   _ = await toasts.show_with_button(message, "OK", kind: :warning, duration: 0s)
 }
-
-pub live can_forget = not @history.entries.is_empty()
-  or not @history.last_drills.is_empty()
-  or @saved.is_unreadable
-  or @damaged_copy.found is not none
 
 pub action ask_to_forget() {
   skip if running
@@ -263,14 +196,6 @@ pub action ask_to_forget() {
 
 fn forget() {
   shelf.forget_dropped()
-  receipts.keep_latest([])
-  @saved.set(Journal())
+  answers.erase()
   @has_returned_to_damage = false
-
-  // Text that can't be read is still there if that save changed nothing, or if it failed.
-  if @saved.is_unreadable { _ = Storage.set(:local, journal_key, none) }
-
-  // A slot copies text that it couldn't read, or that lost fields. These go last, since that save
-  // may have made one.
-  for suffix in ["unread", "replaced"] { _ = Storage.set(:local, "{journal_key}.{suffix}", none) }
 }

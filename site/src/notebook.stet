@@ -4,6 +4,7 @@ import extra/data_table
 import widgets/tabs
 
 import ./anatomy { Part }
+import ./answers
 import ./blind_spots
 import ./body_map { BodyMap, Reading }
 import ./current
@@ -55,7 +56,7 @@ pub view Notebook(entries: [Entry]) {
         </tabs.Panel>
       </div>
     </div>
-    if game.can_forget {
+    if answers.has_anything_to_erase {
       <footer>
         if habits.usual_lag(entries) is some(lag) { <Totals tally={Tally.of(entries)} lag={lag}/> }
         <button class="ghost small" on.click={game.ask_to_forget()}>"Forget my answers"</button>
@@ -105,7 +106,7 @@ view BlindSpotTable(entries: [Entry]) {
     label: part.label,
     overlooked: blind_spots.times_overlooked(entries, part),
     delay: blind_spots.delay(entries, part),
-    last_drill: game.history.last_drills.get(part),
+    last_drill: answers.history.last_drills.get(part),
   })
 
   // The rows keep their order, which breaks ties, and a phone has no room for the sorting arrows.

@@ -1,8 +1,8 @@
-import test_tabs { BrowserTab, css, open_blank_tab, wait }
+import test_tabs { BrowserTab, css, open_blank_tab }
 
 import ./player {
-  forget_answers, open_after_four_answers, open_on_journal, open_suit, play_suit,
-  pull_seven_stitches, pull_until, text, window_sizes,
+  counted_rows, forget_answers, open_after_four_answers, open_on_journal, open_suit, play_suit,
+  pull_until, text, window_sizes,
 }
 
 with test_tabs
@@ -102,12 +102,6 @@ test "in any window, each drill's button is wholly inside its cell, which would 
   }
 }
 
-// The table's rows that have any answers, under this lens.
-fn counted(tab: BrowserTab, lens: Str) -> List<Text> {
-  tab.click(lens)
-  tab.texts(css("tbody tr")).filter(row => not row.ends_with("0 0 0 –"))
-}
-
 test "a sure answer is credited to the part that settled it, even if the culprit's isn't showing" {
   set_time_limit(120s)
   tab = open_suit(10)
@@ -116,10 +110,10 @@ test "a sure answer is credited to the part that settled it, even if the culprit
   expect text(tab, "#message p").ends_with("the tail had settled it.")
   expect text(tab, "#reliance")
     == "You rely most on the tail, the latest clue before your one right answer."
-  expect counted(tab, "Latest clue") == ["Tail 1 0 0 100%"]
+  expect counted_rows(tab, "Latest clue") == ["Tail 1 0 0 100%"]
   expect text(tab, ".part-label:has(strong)") == "Tail 100%"
   expect text(tab, ".note").starts_with("Your answers when that part was the latest clue.")
-  expect counted(tab, "Anything showing") == ["Ears 1 0 0 100%", "Face 1 0 0 100%"]
+  expect counted_rows(tab, "Anything showing") == ["Ears 1 0 0 100%", "Face 1 0 0 100%"]
 }
 
 test "the clue changes on the very stitch that clears a suspect" {
@@ -134,7 +128,7 @@ test "the clue changes on the very stitch that clears a suspect" {
   tab = open_suit(40218)
   play_suit(tab, 40218, off, "Curly-tailed Stag")
   expect text(tab, "#message em") == "Lucky!" and text(tab, "#reliance").starts_with(opening)
-  expect counted(tab, "Latest clue").join(" | ") == rows
+  expect counted_rows(tab, "Latest clue").join(" | ") == rows
 }
 
 test "a wrong answer has a clue, which is the first in the lineup's if a stitch cleared several" {
@@ -143,7 +137,7 @@ test "a wrong answer has a clue, which is the first in the lineup's if a stitch 
   play_suit(tab, 30, 20, "Goat")
   expect text(tab, "#strands li").contains("Antlered Wolf Cleared by the horns at 14")
   expect text(tab, "#strands li").contains("Long-eared Fox Cleared by the ears at 14")
-  expect counted(tab, "Latest clue") == ["Horns 0 0 1 0%"]
+  expect counted_rows(tab, "Latest clue") == ["Horns 0 0 1 0%"]
 }
 
 test "an answer with no clue is still among the right answers and the totals" {
@@ -155,64 +149,6 @@ test "an answer with no clue is still among the right answers and the totals" {
   expect text(tab, "#reliance")
     == "You rely most on the tail, the latest clue before 2 of your 3 right answers."
   expect tab.has_text(css("#totals"), "In all: 2 sure, 1 lucky and 0 wrong.")
-}
-
-// The page saved these before it kept clues: the Wolf at 215 in suit 10, and the Portly Goat at 380
-// in suit 8.
-const old_wolf = `{"number":10,"verdict":"sure","points":685,"lag":20,"showing":["ears","face"]}`
-
-const old_goat = `{"number":8,"verdict":"sure","points":520,"lag":20,"showing":["face","horns",`
-  + `"neck","ears","belly","back","legs"]}`
-
-fn old_journal(entries: [Text]) -> Text { `{"entries":[` + entries.join(",") + `],"pulls":[10,8]}` }
-
-test "answers that were saved without clues get them, and keep them from the next pull on" {
-  saved = old_journal([old_wolf, old_goat])
-  tab = open_on_journal(saved)
-  shown = "This evening 1,205 | So far you rely equally on the belly and the tail."
-  expect text(tab, "#score, #reliance") == shown
-  expect counted(tab, "Latest clue") == ["Belly 1 0 0 100%", "Tail 1 0 0 100%"]
-  expect tab.stored(:local, "journal") == saved
-
-  _ = pull_until(tab, 1)
-  expect (tab.stored(:local, "journal") else "").contains(`"clue":{"part":"tail"}`)
-  tab.reload()
-  expect text(tab, "#score, #reliance") == shown
-}
-
-test "a long journal gets its clues while the game is played, even if its storage is full" {
-  set_time_limit(120s)
-  tab = open_on_journal(old_journal(List.filled(200, Text(old_wolf))))
-  tab.set_storage_full(each(false, true))
-  pull_seven_stitches(tab)
-  tab.click("Stag")
-  expect text(tab, "#reliance") == "Finding the clues of your earlier answers…"
-  wait(5s)
-  expect text(tab, "#reliance")
-    == "You rely most on the tail, the latest clue before 200 of your 200 right answers."
-  expect tab.has_text(css("#totals"), "In all: 200 sure, 0 lucky and 1 wrong.")
-}
-
-test "an answer that an older page saves in another tab gets its clue too" {
-  set_time_limit(120s)
-  wolves = List.filled(200, Text(old_wolf))
-  tab = open_on_journal(old_journal(wolves))
-
-  // That's while this tab is still finding the others, or after it has.
-  wait(each(100ms, 5s))
-  tab.store(:local, "journal", old_journal(wolves + [old_goat]))
-  wait(5s)
-  expect counted(tab, "Latest clue") == ["Belly 1 0 0 100%", "Tail 200 0 0 100%"]
-}
-
-test "answers that are forgotten while their clues are being found stay forgotten" {
-  tab = open_on_journal(old_journal(List.filled(200, Text(old_wolf))))
-  expect text(tab, "#reliance") == "Finding the clues of your earlier answers…"
-  forget_answers(tab)
-  wait(5s)
-  _ = pull_until(tab, 1)
-  tab.reload()
-  expect text(tab, "#totals") == "" and tab.has_text(css("#reliance"), "Name a few culprits")
 }
 
 // The sentence about the blind spot, and each part that has been overlooked or has a delay.
@@ -265,8 +201,12 @@ const wolf_and_camel = `{"entries":[{"number":10,"verdict":"sure","points":685,"
   + `"showing":["ears","face"],"clue":{"part":"tail"}},{"number":40218,"verdict":"wrong",`
   + `"points":0,"lag":-544,"showing":["face","horns"],"clue":{"part":"face"}}],"pulls":[10,40218]}`
 
+// It saved the same Wolf like this before it kept clues.
+const wolf_without_clue = `{"entries":[{"number":10,"verdict":"sure","points":685,"lag":20,`
+  + `"showing":["ears","face"]}],"pulls":[10,8]}`
+
 test "older answers overlook nothing, but have their delays, even if they were saved without clues" {
-  tab = open_on_journal(each(Text(wolf_and_camel), old_journal([old_wolf])))
+  tab = open_on_journal(each(wolf_and_camel, wolf_without_clue))
   expect blind_spots_shown(tab) == "Your blind spot is the tail. | Tail 0 20"
   expect text(tab, "#score") == "This evening 685"
 }

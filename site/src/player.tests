@@ -68,6 +68,12 @@ pub fn balls(tab: BrowserTab) -> List<Text> {
   List.filled_by(5, i => tab.name_of(css(".scoreboard li:nth-child({i + 1})")))
 }
 
+// The notebook's rows that have any answers, under this lens.
+pub fn counted_rows(tab: BrowserTab, lens: Str) -> List<Text> {
+  tab.click(lens)
+  tab.texts(css("tbody tr")).filter(row => not row.ends_with("0 0 0 –"))
+}
+
 pub fn stitches_off(tab: BrowserTab) -> Int {
   900 - (text(tab, "#stake strong").to_int() else panic("the stake isn't a number"))
 }

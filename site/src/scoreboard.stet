@@ -1,12 +1,15 @@
 // The evening so far, or the drill: a ball of yarn for each suit, and the points.
 import icons { Icon }
 
+import ./answers
 import ./current
 import ./drill { suits_per_drill }
 import ./game
 import ./journal
 import ./puzzle { rounds_per_evening }
 import ./round { Verdict }
+
+live evening = answers.history.evening(current.round.puzzle.number)
 
 pub view Scoreboard() {
   <div class="scoreboard">
@@ -17,10 +20,10 @@ pub view Scoreboard() {
         "Leave the drill"
       </button>
     } else {
-      verdicts = game.evening.map(entry => entry.verdict)
+      verdicts = @evening.map(entry => entry.verdict)
       <Balls label="This evening’s suits" count={rounds_per_evening} verdicts={verdicts}/>
-      <p id="score">"This evening " <strong>{journal.score(game.evening).with_commas()}</strong></p>
-      if game.history.best_evening() is some(best) {
+      <p id="score">"This evening " <strong>{journal.score(@evening).with_commas()}</strong></p>
+      if answers.history.best_evening() is some(best) {
         <p id="best">"Best " <strong>{best.with_commas()}</strong></p>
       }
     }
@@ -45,7 +48,7 @@ view Balls(label: Str, count: Int, verdicts: [Verdict]) {
 
 // This hangs in the pen's sky after the last answer of an evening, or of a drill.
 pub view Nightfall() {
-  live score = journal.score(game.evening)
+  live score = journal.score(@evening)
 
   if game.drill is some(under_way) {
     if under_way.outcome() is some(outcome) {
@@ -53,9 +56,9 @@ pub view Nightfall() {
         "{under_way.part.label} drill over: " <strong>{drill.in_words(outcome)}</strong>
       </p>
     }
-  } else if game.evening.size == rounds_per_evening and current.round.verdict() is not none {
+  } else if @evening.size == rounds_per_evening and current.round.verdict() is not none {
     <p id="nightfall" role="status">
-      if game.history.best_evening() == @score { "Your best evening " } else { "Evening over " }
+      if answers.history.best_evening() == @score { "Your best evening " } else { "Evening over " }
       <strong>{@score.with_commas()}</strong>
     </p>
   }

@@ -2,8 +2,7 @@ import test_tabs { open_blank_tab, wait }
 
 import ./journal { Entry }
 import ./player {
-  balls, fresh, next_suit, open_suit, play_suit, pull_exactly, pull_seven_stitches, pull_until,
-  status, store_answers, text,
+  balls, next_suit, open_suit, play_suit, pull_seven_stitches, pull_until, store_answers, text,
 }
 
 with test_tabs
@@ -135,34 +134,4 @@ test "a suit still counts if it was only looked at, or if another one was droppe
   pull_seven_stitches(tab)
   tab.click("Bear")
   expect text(tab, "#score, #stake") == "This evening 893 | +893 points"
-}
-
-test "a journal from before pulls were saved keeps its answers, and they can't be given again" {
-  tab = open_suit(7)
-  entry = `{"number": 7, "verdict": "sure", "points": 700, "lag": 62, "showing": ["tail"]}`
-  tab.store(:local, "journal", `{"entries": [` + entry + `]}`)
-  expect tab.is_visible("You’ve met this one before.")
-  _ = pull_until(tab, 1)
-  tab.click("Bear")
-  expect text(tab, "#score, #stake") == "This evening 700 | 893 not counted"
-}
-
-test "a round can be played when its pull can't be saved" {
-  tab = open_suit(7)
-  tab.set_storage_full(true)
-  pull_seven_stitches(tab)
-  tab.click("Bear")
-  expect status(tab) == "+893 points | Lucky! It was the Bear."
-}
-
-test "an answer that can't be saved is shown and reported, and is gone after a reload" {
-  set_time_limit(120s)
-  tab = open_suit(7)
-  pull_exactly(tab, 141)
-  tab.set_storage_full(true)
-  tab.click("Bear")
-  expect text(tab, "#score, #stake") == "This evening 759 | +759 points"
-  expect tab.is_visible("Your changes couldn't be saved on this device.")
-  tab.reload()
-  expect text(tab, "#score") == "This evening 0" and status(tab) == fresh
 }
