@@ -2,13 +2,12 @@
 import browser
 import router
 import storage
-import widgets/dialog
-import widgets/toasts
 
 import ./anatomy { Part }
 import ./answers
 import ./clues
 import ./current
+import ./damage
 import ./dare { linked_number }
 import ./drill { Drill }
 import ./journal { Entry }
@@ -110,7 +109,7 @@ fn put_in_pen(take next: Puzzle) {
   current.play(:deal(next))
   @wound_here = 0.0
   @compared = none
-  @has_returned_to_damage = false
+  damage.end_notice_for_returned_round()
 }
 
 pub fn start_drill(part: Part) {
@@ -166,36 +165,4 @@ task unravel {
     current.play(:pull(due - off))
     shelf.update(current.round)
   }
-}
-
-// A round that comes back is past its pull, so its notice waits for the thread to stop.
-var has_returned_to_damage = shelf.returned is not none and answers.is_unreadable
-
-// Stopping this takes the toast away, so it never covers a suit that's unraveling.
-task report_damage {
-  run while (answers.is_unreadable and current.round.phase == :ready)
-    or (@has_returned_to_damage and current.round.phase != :unraveling)
-
-  message = "Your saved answers couldn’t be read, so the notebook starts again."
-  _ = await toasts.show_with_button(message, "OK", kind: :warning, duration: 0s)
-}
-
-pub action ask_to_forget() {
-  skip if running
-
-  detail = "Your scores, your map and your drills’ results will be erased."
-  if await dialog.confirm(
-    "Forget your answers?",
-    detail: detail,
-    accept: "Forget",
-    is_destructive: true,
-  ) {
-    forget()
-  }
-}
-
-fn forget() {
-  shelf.forget_dropped()
-  answers.erase()
-  @has_returned_to_damage = false
 }

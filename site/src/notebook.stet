@@ -9,6 +9,7 @@ import ./blind_spots
 import ./body_map { BodyMap, Reading }
 import ./current
 import ./drill { Outcome }
+import ./forgetting
 import ./game
 import ./habits { Lens, Tally }
 import ./journal { Entry }
@@ -59,7 +60,7 @@ pub view Notebook(entries: [Entry]) {
     if answers.has_anything_to_erase {
       <footer>
         if habits.usual_lag(entries) is some(lag) { <Totals tally={Tally.of(entries)} lag={lag}/> }
-        <button class="ghost small" on.click={game.ask_to_forget()}>"Forget my answers"</button>
+        <button class="ghost small" on.click={forgetting.ask()}>"Forget my answers"</button>
       </footer>
     }
   </section>

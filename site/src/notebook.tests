@@ -1,8 +1,8 @@
 import test_tabs { BrowserTab, css, open_blank_tab }
 
 import ./player {
-  counted_rows, forget_answers, open_after_four_answers, open_on_journal, open_suit, play_suit,
-  pull_until, text, window_sizes,
+  counted_rows, open_after_four_answers, open_on_journal, open_suit, play_suit, pull_until, text,
+  window_sizes,
 }
 
 with test_tabs
@@ -56,16 +56,6 @@ test "sorting by the share of right answers leaves the parts with none last, eit
     tab.click("Right")
     expect tab.texts(css("tbody tr")) == [Text(first), Text(second)] + unanswered
   }
-}
-
-test "answers are forgotten only after a yes" {
-  tab = open_after_four_answers()
-  tab.click("Forget my answers")
-  tab.click("Cancel")
-  expect text(tab, "#score") == "This evening 1,500"
-  forget_answers(tab)
-  tab.reload()
-  expect text(tab, "#score, #totals, .part-label:has(strong)") == "This evening 0"
 }
 
 test "in any window, each tab's table shows without scrolling sideways" {

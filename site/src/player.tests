@@ -21,6 +21,8 @@ import ./round { Verdict }
 
 pub const welcome = "Welcome back. So, who’s in there?"
 
+pub const damage_notice = "Your saved answers couldn’t be read, so the notebook starts again."
+
 // What `status` gives for a suit that hasn't been met.
 pub const fresh = "900 stitches left | That is not a sheep."
 
@@ -39,6 +41,9 @@ pub fn open_suit(number: Int) -> BrowserTab {
   go_to_suit(tab, number)
   tab
 }
+
+// A saved journal that lacks its closing brace, so that a test can end it in several ways.
+pub const one_answer = `{"entries":[{"number":1,"verdict":"sure","points":5,"lag":0,"showing":[]}]`
 
 // Opens suit 7 in a browser that already has this text as its journal.
 pub fn open_on_journal(saved: Str) -> BrowserTab {

@@ -54,14 +54,6 @@ test "two tabs that play at once both add to the evening" {
   expect balls(first)[..3] == ["wrong", "lucky", "unanswered"] and balls(second) == balls(first)
 }
 
-test "a damaged journal doesn't stop the game" {
-  tab = open_suit(7)
-  tab.store(:local, "journal", `{"entries": [{"points": -1}]}`)
-  off = pull_until(tab, 1)
-  tab.click("Bear")
-  expect text(tab, "#score") == "This evening {900 - off}"
-}
-
 test "an evening that falls short isn't called the best" {
   tab = open_suit(7)
   entries = List.filled_by(9, i => Entry {

@@ -139,20 +139,6 @@ test "a drill's round isn't kept, and its pull drops the one that was" {
   expect status(tab) == fresh
 }
 
-test "forgetting the answers leaves the round" {
-  set_time_limit(120s)
-  tab = open_suit(7)
-  pull_exactly(tab, 141)
-  tab.click("Bear")
-  go_to_suit(tab, 30)
-  stop_at(tab, 100)
-  forget_answers(tab)
-  tab.reload()
-  expect status(tab) == "800 stitches left | {welcome}"
-  tab.click("Fox")
-  expect text(tab, "#score, #stake") == "This evening 800 | +800 points"
-}
-
 // The evening and the notebook, as they're shown and as they're saved.
 fn records(tab: BrowserTab) -> (Text, Text?) {
   (text(tab, ".scoreboard, #reliance, tbody, #totals"), tab.stored(:local, "journal"))
