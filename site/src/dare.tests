@@ -15,3 +15,8 @@ test "a friend who follows the link gets the same suspects and the same culprit"
   theirs.click("Wolf")
   expect text(theirs, "#strands li") == text(mine, "#strands li")
 }
+
+test "an address with a bad number deals a fresh suit" with test_tabs {
+  tab = open_tab("/?suit={each("wolf", "-1", "1000000000")}")
+  expect tab.is_visible("Pull the thread") and tab.is_visible("Wolf")
+}

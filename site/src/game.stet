@@ -130,19 +130,25 @@ pub fn leave_drill() {
 
 // The first suspect to be chosen is the answer, and any later one is only compared.
 pub fn choose(suspect: Int) {
+  // This goes first, so that the answer can't score for wool that's off in another tab.
   catch_up()
   is_culprit = suspect == current.round.puzzle.lineup.culprit
-  was_open = current.round.can_name()
-  current.play(:name(suspect))
-  if was_open and Entry.of(current.round) is some(entry) {
-    has_double = shelf.has_double(current.round)
-    shelf.finish()
-    if edit @drill is some(drill) { drill.note_answer(entry.verdict) }
-    @has_counted = answers.record(entry, @drill, has_double)
+  if current.round.can_name() {
+    current.play(:name(suspect))
+    keep_answer(Entry.of(current.round) else return)
     @compared = if is_culprit { clues.closest_rival(current.round.puzzle) } else { suspect }
   } else if current.round.verdict() is not none {
     @compared = if is_culprit { none } else { suspect }
   }
+}
+
+// The journal comes last, since it needs something from each of the others. The shelf knows of a
+// second pull that the journal may have missed, and a drill has no result until its fifth verdict.
+fn keep_answer(entry: Entry) {
+  is_pulled_twice = shelf.has_double(current.round)
+  shelf.finish()
+  if edit @drill is some(drill) { drill.note_answer(entry.verdict) }
+  @has_counted = answers.record(entry, @drill, is_pulled_twice)
 }
 
 // The thread starts gently, and gathers speed.
