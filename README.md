@@ -108,7 +108,7 @@ It's all in site/src.
 |-|-|
 | The rules | lineup, round, bookmark, puzzle, clues, journal, habits, blind_spots, drill |
 | The shapes | grid, suit, anatomy, animal |
-| The state | current, game, answers, old_clues, damage, forgetting, shelf, keys |
+| The state | current, game, answers, old_clues, damage, forgetting, shelf, round_store, keys |
 | Painting | paint, scenery, wool, unmasking |
 | The views | app, picture, pen, controls, suspects, scoreboard, timeline, notebook, body_map, dare |
 

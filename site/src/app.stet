@@ -11,6 +11,7 @@ import ./notebook { Notebook }
 import ./pen { Pen }
 import ./puzzle { Puzzle }
 import ./round { Round }
+import ./round_store
 import ./scoreboard { Nightfall, Scoreboard }
 import ./shelf
 import ./suspects { Suspects }
@@ -32,6 +33,7 @@ claim never uses Journal.note_two_pulls except [game.choose]
 
 // No stitch, stop or answer can make a round the last to be pulled.
 claim never uses shelf.begin except [game.start]
+claim never uses round_store.set_last_pulled except [shelf.begin]
 
 // Every suit is dealt from its number, so a bookmark needs no more than that.
 claim never uses Puzzle.of except [puzzle.deal]

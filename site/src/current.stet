@@ -9,7 +9,7 @@ pub var round = first_round()
 fn first_round() -> Round {
   claim never uses Storage.set
 
-  shelf.returned?.resume() else Round(game.first_puzzle())
+  shelf.round_at_opening?.resume() else Round(game.first_puzzle())
 }
 
 pub fn play(take move: Move) { @round.play(move) }

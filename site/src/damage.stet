@@ -7,7 +7,7 @@ import ./shelf
 
 // The notice usually shows before the pull. A round that comes back is past that, so its notice
 // shows once the thread has stopped, even if an answer has replaced the damaged text by then.
-var has_returned_to_damage = shelf.returned is not none and answers.is_unreadable
+var has_returned_to_damage = shelf.round_at_opening is not none and answers.is_unreadable
 
 // That lasts until another suit is dealt, or the answers are forgotten.
 pub fn end_notice_for_returned_round() { @has_returned_to_damage = false }

@@ -12,6 +12,7 @@ import ./dare { linked_number }
 import ./drill { Drill }
 import ./journal { Entry }
 import ./puzzle { Number, Puzzle, rounds_per_evening }
+import ./round_store
 import ./shelf
 
 // How many stitches' worth of thread has been wound, including part of the next.
@@ -42,7 +43,7 @@ fn fresh_number(rounds_played: Int) -> Number {
 
 // Whether the suit in the pen is a link's, and has a round waiting that could still count.
 pub live has_waiting_round = current.round.phase == :ready
-  and shelf.waiting == current.round.puzzle.number
+  and shelf.linked_suit_with_round == current.round.puzzle.number
   and answers.history.can_count(current.round.puzzle.number)
 
 // A round can only come back as the page opens.
@@ -80,10 +81,10 @@ fn stop() {
 
 // A round can come back while its first tab is still open. The two then share one thread, or else
 // one could be used to look under the other's wool.
-live other_tabs = storage.watch(shelf.round_key, on.outside_change: catch_up())
+live other_tabs = storage.watch(round_store.prefix, on.outside_change: catch_up())
 
 fn catch_up() {
-  furthest = shelf.own() else return
+  furthest = shelf.round_in_this_tab() else return
   current.play(:pull(max(furthest.off - current.round.off, 0)))
   if furthest.is_stopped { current.play(:stop) }
 
@@ -145,7 +146,7 @@ pub fn choose(suspect: Int) {
 // The journal comes last, since it needs something from each of the others. The shelf knows of a
 // second pull that the journal may have missed, and a drill has no result until its fifth verdict.
 fn keep_answer(entry: Entry) {
-  is_pulled_twice = shelf.has_double(current.round)
+  is_pulled_twice = shelf.has_second_round(current.round)
   shelf.finish()
   if edit @drill is some(drill) { drill.note_answer(entry.verdict) }
   @has_counted = answers.record(entry, @drill, is_pulled_twice)

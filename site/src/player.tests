@@ -42,6 +42,13 @@ pub fn open_suit(number: Int) -> BrowserTab {
   tab
 }
 
+pub fn open_in_background() -> BrowserTab {
+  tab = open_blank_tab()
+  tab.hide()
+  go_to(tab, "/")
+  tab
+}
+
 // A saved journal that lacks its closing brace, so that a test can end it in several ways.
 pub const one_answer = `{"entries":[{"number":1,"verdict":"sure","points":5,"lag":0,"showing":[]}]`
 

@@ -1,9 +1,5 @@
 // The unanswered rounds, of which the last to be pulled comes back. They're apart from the journal,
 // so that saving each stitch is quick, and damage to one can't harm an answer.
-//
-// A window hears of another's saves a little late. So each round has a key of its own, and saving a
-// stitch never decides which round comes back.
-import json
 import page
 import storage
 
@@ -12,106 +8,83 @@ import ./dare
 import ./drill { Drill }
 import ./puzzle { Number }
 import ./round { Round }
-
-// Every key here begins with this. An older page kept its one round under just this word.
-pub const round_key = "round"
-
-// These hold the id of the last round to be pulled, and the same id once that round is answered.
-const pulled_key = "round.pulled"
-const answered_key = "round.answered"
+import ./round_store { answered_key, pulled_key }
 
 // The round that came back as the page opened, if any.
-pub var returned: Bookmark? = if dare.linked_number() is none { kept() } else { none }
+pub var round_at_opening: Bookmark? = if dare.linked_number() is none {
+  round_to_come_back()
+} else {
+  none
+}
 
 // The id of the last round that this tab pulled, or was given back. A drill's round has none.
-var id: Text? = @returned?.id
+var id_in_this_tab: Text? = @round_at_opening?.id
 
-pub live came_back_stopped = @returned?.id == @id and @returned?.is_stopped == true
+pub live came_back_stopped =
+  @round_at_opening?.id == @id_in_this_tab and @round_at_opening?.is_stopped == true
 
 // The link's suit, while the round that would come back is that suit's only one.
-pub var waiting: Number? = find_waiting()
+pub var linked_suit_with_round: Number? = find_linked_suit_with_round()
 
-live other_tabs = storage.watch(round_key, on.outside_change: @waiting = find_waiting())
+live other_tabs = storage.watch(round_store.prefix, on.outside_change: check_link())
 
-fn read(key: Str) -> Bookmark? { json.try_decode<Bookmark>(try Storage.get(:local, key)) }
+fn check_link() { @linked_suit_with_round = find_linked_suit_with_round() }
 
-// Returns false if it couldn't be saved.
-fn write(key: Str, value: Str?) -> ignorable Bool {
-  // Keeping a round never touches the answers.
-  proved require key.starts_with("round")
-  claim before Storage.set(_, written, _) { written.starts_with("round") }
-
-  if Storage.set(:local, key, value) { return true }
-
-  // What's there is out of date, and would give wool back, or the wrong round.
-  _ = Storage.set(:local, key, none)
-  false
-}
-
-fn key_of(round_id: Str) -> Text {
-  if read(round_key)?.id == round_id { round_key } else { "round/{round_id}" }
-}
-
-fn last_pulled() -> Text? { Storage.get(:local, pulled_key) else read(round_key)?.id }
-
-fn kept() -> Bookmark? {
-  last = try last_pulled()
-  if Storage.get(:local, answered_key) == last { none } else { read(key_of(last)) }
-}
-
-fn round_keys() -> List<Text> {
-  Storage.keys(:local).filter(key => key == round_key or key.starts_with("round/"))
-}
-
-// Whether there's an unanswered round of this suit, besides the one with this id.
-fn has_another(number: Number, round_id: Str) -> Bool {
-  round_keys()
-    .any(key => read(key) is some(other) and other.number == number and other.id != round_id)
-}
-
-fn find_waiting() -> Number? {
+fn find_linked_suit_with_round() -> Number? {
   linked = try dare.linked_number()
-  last = try kept()
-  if last.number == linked and not has_another(linked, last.id) { linked } else { none }
+  last = try round_to_come_back()
+  if last.number == linked and not has_round_besides(last.id, linked) { linked } else { none }
 }
 
-// Whether another unanswered round has the same suit as this tab's.
-pub fn has_double(round: Round) -> Bool { has_another(round.puzzle.number, @id else return false) }
+// The last round to be pulled in any tab, unless it has been answered.
+fn round_to_come_back() -> Bookmark? {
+  last = try round_store.last_pulled()
+  if round_store.last_answered() == last { none } else { round_store.read(last) }
+}
 
 // Where this tab's round has got to, in any tab that has it, even once it has been dropped.
-pub fn own() -> Bookmark? { read(key_of(try @id)) }
+pub fn round_in_this_tab() -> Bookmark? { round_store.read(try @id_in_this_tab) }
+
+// Whether another unanswered round has the same suit as this tab's.
+pub fn has_second_round(round: Round) -> Bool {
+  has_round_besides(@id_in_this_tab else return false, round.puzzle.number)
+}
+
+fn has_round_besides(id: Str, number: Number) -> Bool {
+  round_store.has_any(other => other.number == number and other.id != id)
+}
 
 // Keeps the round that has just been pulled, which drops any other.
 pub fn begin(round: Round, drill: Drill?) {
-  fresh = page.uuid()
-  if not write(pulled_key, fresh) { write(round_key, none) }
+  id = page.uuid()
+  round_store.set_last_pulled(id)
 
   // A drill's round drops the other too, but doesn't outlast its drill.
-  @id = if drill is none { fresh } else { none }
+  @id_in_this_tab = if drill is none { id } else { none }
   update(round)
-  @waiting = none
+  @linked_suit_with_round = none
 }
 
 // Notes where an unanswered round has got to.
 pub fn update(round: Round) {
   claim before Storage.set(_, key, _) { key != pulled_key and key != answered_key }
 
-  round_id = @id else return
-  was = own()
-  now = was?.after(round) else Bookmark.of(round, round_id)
-  if now != was and now is some(latest) { write(key_of(round_id), json.encode(latest)) }
+  id = @id_in_this_tab else return
+  was = round_store.read(id)
+  now = was?.after(round) else Bookmark.of(round, id)
+  if now != was and now is some(latest) { round_store.save(id, latest) }
 }
 
 // Lets go of the round that has just been answered.
 pub fn finish() {
   claim before Storage.set(_, key, _) { key != pulled_key }
 
-  round_id = @id else return
-  is_last = last_pulled() == round_id
-  write(key_of(round_id), none)
+  id = @id_in_this_tab else return
+  is_last = round_store.last_pulled() == id
+  round_store.erase(id)
 
   // Another tab that has the round may save it again.
-  if is_last { write(answered_key, round_id) }
+  if is_last { round_store.set_last_answered(id) }
 }
 
 // Erases the rounds that were dropped, which say what suits have been seen. One that's still being
@@ -119,10 +92,6 @@ pub fn finish() {
 pub fn forget_dropped() {
   claim before Storage.set(_, key, _) { key != pulled_key }
 
-  spared = kept().map(bookmark => key_of(bookmark.id))
-  for key in round_keys() {
-    if spared != key { write(key, none) }
-  }
-
-  @waiting = find_waiting()
+  round_store.erase_all_but(round_to_come_back()?.id)
+  check_link()
 }
