@@ -94,7 +94,7 @@ pub fn Entry.lacks_clue(self) -> Bool { @clue == :unknown }
 // through `restore`.
 pub type Journal {
   pub readonly entries: List<Entry> = [],
-  // This has a puzzle's number once for each round in which its thread has been pulled.
+  // This has a puzzle's number once for each pull of its thread that has been noted.
   pulls: List<Int> = [],
   // How each part's last finished drill went.
   pub readonly last_drills: Map<Part, Outcome> = Map(),
@@ -135,7 +135,8 @@ pub fn Journal.note_pull(edit self, number: Int) {
   @pulls.push(number)
 }
 
-// For a suit that's known to have been pulled twice, though a pull may have been forgotten since.
+// For a suit that's known to have been pulled twice. It notes whichever of the two pulls is
+// missing, as one is if it was forgotten or saved over.
 pub fn Journal.note_two_pulls(edit self, number: Int) {
   claim not @would_count(number)
   claim identical(@entries, old @entries) and identical(@last_drills, old @last_drills)
@@ -143,7 +144,10 @@ pub fn Journal.note_two_pulls(edit self, number: Int) {
     other == number or @would_count(other) == (old self).would_count(other)
   }
 
-  if @can_count(number) { @pulls.extend([number, number]) }
+  // No pull is made up.
+  claim @pulls.count_of(number) <= max((old @pulls).count_of(number), 2)
+
+  while @can_count(number) { @pulls.push(number) }
 }
 
 // Returns whether the answer counted.

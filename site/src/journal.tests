@@ -24,6 +24,13 @@ test "only a finished evening can be the best" {
   expect journal_of([1, 1, 1, 1, 2, 2, 2, 2, 2, 1, 900]).best_evening() == 9
 }
 
+test "a suit that's known to have two pulls gets just those that are missing" {
+  (noted, expected) = each((0, 2), (1, 2), (2, 2), (3, 3))
+  var journal = Journal { pulls: List.filled(noted, 7) }
+  journal.note_two_pulls(7)
+  expect journal.pulls == List.filled(expected, 7) and not journal.can_count(7)
+}
+
 test "an entry has each part from the very stitch that uncovers it, in the order that they came" {
   set_time_limit(120s)
   var round = Round(puzzle.deal(each(5, 6, 7, 8))), seen = List<Part>()
