@@ -1,13 +1,11 @@
 // An animal that has every part, with each one dyed by how often it came before a right answer, or
 // by how often it was overlooked.
-import browser
-
 import ./anatomy { Part }
 import ./animal { Animal }
 import ./blind_spots
 import ./habits { Lens, Tally }
 import ./journal { Entry }
-import ./paint { Frame }
+import ./paint { Context, Frame }
 import ./picture { Picture }
 
 const frame = Frame { left: 0, top: 5, width: 84, height: 65, scale: 12 }
@@ -57,26 +55,18 @@ fn dye(percent: Int?) -> Text {
   "rgb({90 + 160 * share / 100} {60 + 140 * share / 100} {130 - 60 * share / 100})"
 }
 
+fn draw(context: Context, percents: [Int?]) {
+  chart = Animal { species: :goat, borrowed: :brush_tail }.chart()
+  for i, part in Part.all {
+    cells = chart.cells_of(part)
+    paint.cells(context, cells, dye(percents[i]))
+    if percents[i] is not none { paint.crosses(context, cells) }
+    paint.outline(context, cells, 0.2, "#e3d5e0")
+  }
+}
+
 pub view BodyMap(reading: Reading) {
-  var canvas: HTMLCanvasElement? = none
   live percents = reading.figures.map(figure => figure?.percent)
-
-  fn draw() {
-    context = frame.begin(@canvas) else return
-    chart = Animal { species: :goat, borrowed: :brush_tail }.chart()
-    for i, part in Part.all {
-      cells = chart.cells_of(part)
-      paint.cells(context, cells, dye(@percents[i]))
-      if @percents[i] is not none { paint.crosses(context, cells) }
-      paint.outline(context, cells, 0.2, "#e3d5e0")
-    }
-  }
-
-  task repaint {
-    restart on @percents
-
-    draw()
-  }
 
   <figure>
     <div class="map">
@@ -86,10 +76,8 @@ pub view BodyMap(reading: Reading) {
         frame={frame}
         role="img"
         aria-label="A map of the body, colored by {reading.subject}"
-        on.blank={
-          @canvas = value
-          draw()
-        }
+        repaint_on={@percents}
+        on.paint={draw(value, @percents)}
       />
       for i, part in Part.all key i { <Label part={part} figure={reading.figures[i]}/> }
     </div>

@@ -1,6 +1,4 @@
 // The pen: the suit, and as much of the silhouette as has been uncovered.
-import browser
-
 import ./current
 import ./game
 import ./grid { Cell }
@@ -13,7 +11,7 @@ import ./wool { Wool }
 
 pub view Pen() {
   <div class="pen" class.over={current.round.verdict() is not none}>
-    <Picture class="layer" frame={frame} aria-hidden="true" on.blank={scenery.draw(value)}/>
+    <Picture class="layer" frame={frame} aria-hidden="true" on.paint={scenery.draw(value)}/>
     <Suit/>
     if current.round.verdict() is not none {
       <Unmasked/>
@@ -40,64 +38,38 @@ fn draw_suit(context: Context, wool: Wool, round: Round, wound: F64) {
 }
 
 view Suit() {
-  var canvas: HTMLCanvasElement? = none
+  // The wool's tiles are canvases too, so they're made again when the graphics restart.
   var wool: Wool? = none
 
-  fn draw() {
-    context = frame.begin(@canvas) else return
-    if @wool is some(wool) { draw_suit(context, wool, current.round, game.wound) }
-  }
-
-  task repaint {
-    restart on game.wound
-
-    draw()
-  }
-
-  // The wool's tiles are canvases too, so they're made again whenever this one is blank.
   <Picture
     class="layer"
     id="stage"
     frame={frame}
     role="img"
     aria-label="Something in a knitted sheep suit"
-    on.blank={
-      @canvas = value
-      @wool = Wool(current.round.puzzle.edge)
-      draw()
-    }
+    repaint_on={game.wound}
+    on.reset={@wool = Wool(current.round.puzzle.edge)}
+    on.paint={if @wool is some(wool) { draw_suit(value, wool, current.round, game.wound) }}
   />
 }
 
+fn draw_unmasked(context: Context, round: Round, compared: Int?) {
+  unmasking.draw_culprit(context, round.puzzle.culprit())
+  if compared is some(suspect) { unmasking.draw_comparison(context, round.puzzle, suspect) }
+  if round.off > 0 {
+    unmasking.draw_pin(context, round.puzzle.order[round.off - 1])
+  }
+}
+
 view Unmasked() {
-  var canvas: HTMLCanvasElement? = none
-
-  fn draw() {
-    context = frame.begin(@canvas) else return
-    puzzle = current.round.puzzle
-    unmasking.draw_culprit(context, puzzle.culprit())
-    if game.compared is some(suspect) { unmasking.draw_comparison(context, puzzle, suspect) }
-    if current.round.off > 0 {
-      unmasking.draw_pin(context, puzzle.order[current.round.off - 1])
-    }
-  }
-
-  task repaint {
-    restart on game.compared
-
-    draw()
-  }
-
   <Picture
     class="layer"
     id="unmasked"
     frame={frame}
     role="img"
     aria-label="The {current.round.puzzle.culprit().animal.name()}, out of its suit"
-    on.blank={
-      @canvas = value
-      draw()
-    }
+    repaint_on={game.compared}
+    on.paint={draw_unmasked(value, current.round, game.compared)}
   />
 }
 

@@ -7,8 +7,7 @@ import ./paint { Context, Frame }
 
 pub const frame = Frame { left: -8, top: -3, width: 100, height: 76, scale: 12 }
 
-pub fn draw(canvas: HTMLCanvasElement) {
-  context = frame.begin(canvas) else return
+pub fn draw(context: Context) {
   sky(context)
   hill(context, 47.0, 1.2, "#d98674")
   hill(context, 53.0, 4.0, "#b98a6c")

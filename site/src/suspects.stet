@@ -58,12 +58,12 @@ view Card(suspect: Int) {
   </button>
 }
 
+// Painting up to nine of these whole at each stitch would be slow, so this adds just the new ones.
 view Portrait(suspect: Int) {
   var context: Context? = none
   var marked = 0
 
-  fn draw(canvas: HTMLCanvasElement) {
-    fresh = frame.begin(canvas) else return
+  fn draw(fresh: Context) {
     paint.stitches(fresh, current.round.puzzle.order, "#fffaf0")
     paint.cells(
       fresh,
@@ -91,5 +91,5 @@ view Portrait(suspect: Int) {
     mark_uncovered()
   }
 
-  <Picture class="portrait" id="portrait-{suspect}" frame={frame} on.blank={draw(value)}/>
+  <Picture class="portrait" id="portrait-{suspect}" frame={frame} on.paint={draw(value)}/>
 }
