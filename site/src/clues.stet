@@ -43,7 +43,7 @@ pub fn telltale(puzzle: Puzzle, suspect: Int) -> Part {
       and (hidden.filling(cell) == some(result) or theirs.filling(cell) == some(result))
   }
 
-  for cell in puzzle.order[puzzle.lineup.matches_until(suspect)].cells() {
+  for cell in puzzle.clearing_stitch(suspect).cells() {
     match (puzzle.culprit().chart.part_at(cell), puzzle.suspects[suspect].chart.part_at(cell)) {
       (some(part), none) | (none, some(part)) => return part
       else => continue
@@ -128,7 +128,7 @@ pub fn overlooked(puzzle: Puzzle, off: Int, suspect: Int) -> Part? {
 pub fn mistake(puzzle: Puzzle, off: Int, suspect: Int) -> Text {
   name = puzzle.suspects[suspect].animal.name()
   if overlooked(puzzle, off, suspect) is some(part) {
-    "The {part.name} had cleared the {name} at stitch {puzzle.lineup.matches_until(suspect) + 1}."
+    "The {part.name} had cleared the {name} at stitch {puzzle.lineup.cleared_at(suspect)}."
   } else {
     "The {name} still matched, so that was a fair guess."
   }

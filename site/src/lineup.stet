@@ -74,14 +74,22 @@ pub spec fn Lineup.is_in_doubt(self, off: Int) -> Bool {
   any suspect in 0..@silhouettes.size { suspect != @culprit and @matches(suspect, off) }
 }
 
-// The most stitches that can come off with this suspect still matching. For anyone but the culprit,
-// that's also the position of the stitch that clears them.
+// The most stitches that can come off with this suspect still matching.
 pub fn Lineup.matches_until(self, suspect: Int) -> Int {
   require @has(suspect)
   claim 0 <= result <= @stitches and (result == @stitches) == (suspect == @culprit)
   claim every off in 0..=@stitches { @matches(suspect, off) == (off <= result) }
 
   shared_scraps(@silhouettes[suspect], @silhouettes[@culprit])
+}
+
+// The stitch that clears an innocent suspect, counting from 1 as the page does.
+pub fn Lineup.cleared_at(self, suspect: Int) -> Int {
+  require @has(suspect) and suspect != @culprit
+  claim 1 <= result <= @stitches
+  claim every off in 0..=@stitches { @matches(suspect, off) == (off < result) }
+
+  @matches_until(suspect) + 1
 }
 
 // Whether a suspect is innocent, but still matches when `off` stitches have come off.
@@ -124,22 +132,27 @@ pub fn Lineup.last_cleared(self, off: Int) -> Int? {
   claim (result is none) == every suspect in 0..@silhouettes.size { @matches(suspect, off) }
   claim if result is some(last) { @is_last_cleared(last, off) }
 
-  var last: Int? = none, latest_stitch = -1
+  var last: Int? = none, latest_stitch = 0
   for suspect in 0..@silhouettes.size {
     invariant if last is some(found) {
-      0 <= found < suspect and latest_stitch == @matches_until(found) and latest_stitch < off
+      0 <= found < suspect
+        and found != @culprit
+        and latest_stitch == @cleared_at(found)
+        and latest_stitch <= off
     } else {
-      latest_stitch == -1
+      latest_stitch == 0
     }
 
     invariant every other in 0..suspect {
-      @matches_until(other) >= off
-        or @matches_until(other) < latest_stitch
-        or (@matches_until(other) == latest_stitch and last is some(found) and found <= other)
+      other == @culprit
+        or @cleared_at(other) > off
+        or @cleared_at(other) < latest_stitch
+        or (@cleared_at(other) == latest_stitch and last is some(found) and found <= other)
     }
 
-    stitch = @matches_until(suspect)
-    if latest_stitch < stitch < off {
+    if suspect == @culprit { continue }
+    stitch = @cleared_at(suspect)
+    if latest_stitch < stitch <= off {
       last = suspect
       latest_stitch = stitch
     }
@@ -155,7 +168,7 @@ pub fn Lineup.decisive_at(self) -> Int {
 
   var needed = 0
   for suspect in 0..@silhouettes.size {
-    if suspect != @culprit { needed = max(needed, @matches_until(suspect) + 1) }
+    if suspect != @culprit { needed = max(needed, @cleared_at(suspect)) }
   }
 
   needed

@@ -11,6 +11,7 @@ test "suspects drop out as the stitches that clear them come off" {
   expect lineup.rivals(2) == [2]
   expect lineup.rivals(3) == [2]
   expect lineup.rivals(4) == []
+  expect (lineup.cleared_at(0), lineup.cleared_at(2)) == (2, 4)
   expect lineup.decisive_at() == 4
 }
 

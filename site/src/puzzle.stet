@@ -88,6 +88,13 @@ pub fn Puzzle.of(number: Number, animals: [Animal], culprit: Int, edge: Edge) ->
 
 pub fn Puzzle.culprit(self) -> read Suspect { @suspects[@lineup.culprit] }
 
+// Where in the suit an innocent suspect is cleared.
+pub fn Puzzle.clearing_stitch(self, suspect: Int) -> Stitch {
+  require @lineup.has(suspect) and suspect != @lineup.culprit
+
+  @order[@lineup.cleared_at(suspect) - 1]
+}
+
 // Whether a cell is bare when `off` stitches have come off.
 pub spec fn Puzzle.uncovers(self, off: Int, cell: Cell) -> Bool {
   any i in 0..@order.size { i < off and @order[i].covers(cell) }

@@ -44,7 +44,7 @@ view Strand(round: Round, suspect: Int) {
       <span class="strand culprit"></span>
       <span class="fate">"In the suit"</span>
     } else {
-      cleared_at = puzzle.lineup.matches_until(suspect) + 1
+      cleared_at = puzzle.lineup.cleared_at(suspect)
       <span
         class="strand"
         class.rival={round.is_rival(suspect)}

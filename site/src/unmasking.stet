@@ -44,7 +44,7 @@ pub fn draw_comparison(context: Context, puzzle: Puzzle, suspect: Int) {
   paint.cells(context, differences, "#ffffff99")
   context.global_composite_operation = :source_over
   paint.outline(context, differences, 0.16, "white")
-  (x, y) = puzzle.order[puzzle.lineup.matches_until(suspect)].middle()
+  (x, y) = puzzle.clearing_stitch(suspect).middle()
   for (color, width) in [(paint.ink, 1.2), ("#7fd6b0", 0.7)] {
     context.stroke_style = color
     context.line_width = width
