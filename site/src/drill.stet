@@ -79,4 +79,4 @@ pub fn Drill.outcome(self) -> Outcome? {
   @verdicts.count(verdict => verdict == :sure)
 }
 
-pub fn in_words(outcome: Outcome) -> Text { "{outcome} of {suits_per_drill} sure" }
+pub fn outcome_text(outcome: Outcome) -> Text { "{outcome} of {suits_per_drill} sure" }

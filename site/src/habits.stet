@@ -49,7 +49,10 @@ pub fn reliance(entries: [Entry]) -> Text {
   }
 
   leaders = Part.all.filter(part => counts[Int(part)] == most).map(part => "the {part.name}")
-  if leaders.size > 1 { return "So far you rely equally on {in_words(leaders)}." }
+  if leaders.size > 1 {
+    return "So far you rely equally on {joined_with_and(leaders)}."
+  }
+
   right = Tally.of(entries).right()
   answers = if right == 1 {
     "your one right answer"
@@ -60,7 +63,7 @@ pub fn reliance(entries: [Entry]) -> Text {
   "You rely most on {leaders[0]}, the latest clue before {answers}."
 }
 
-fn in_words(items: [Text]) -> Text {
+fn joined_with_and(items: [Text]) -> Text {
   last = items.size - 1
   "{items[..last].join(", ")} and {items[last]}"
 }

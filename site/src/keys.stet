@@ -4,20 +4,20 @@ import widgets/shortcuts { Command }
 import ./current
 import ./game
 
-type Move = advance | choose(Int)
+type Shortcut = advance | choose(Int)
 
 var listener = shortcuts.Listener()
 
 live commands = List.filled_by(current.round.puzzle.suspects.size, i => {
-  Command { id: Move.choose(i), label: "Pick suspect {i + 1}", keys: "{i + 1}" }
-}) + [Command { id: Move.advance, label: "Pull or stop the thread", keys: "space" }]
+  Command { id: Shortcut.choose(i), label: "Pick suspect {i + 1}", keys: "{i + 1}" }
+}) + [Command { id: Shortcut.advance, label: "Pull or stop the thread", keys: "space" }]
 
 pub fn press(event: KeyEvent) {
   // A key that's held down would otherwise go on to spend the one stop, or the one answer.
   if event.repeat and event.key == "Enter" { return event.prevent_default() }
-  move = @listener.press(event, @commands) else return
+  shortcut = @listener.press(event, @commands) else return
   if event.repeat { return }
-  match move {
+  match shortcut {
     :advance => game.advance()
     :choose(suspect) => game.choose(suspect)
   }

@@ -126,7 +126,7 @@ view BlindSpotTable(entries: [Entry]) {
         "actions" => <DrillButton part={row.part}/>
         "delay" if row.delay is none => "–"
         "last_drill" => if row.last_drill is some(outcome) {
-          {drill.in_words(outcome)}
+          {drill.outcome_text(outcome)}
         } else {
           "–"
         }

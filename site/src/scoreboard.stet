@@ -53,7 +53,7 @@ pub view Nightfall() {
   if game.drill is some(under_way) {
     if under_way.outcome() is some(outcome) {
       <p id="nightfall" class="drill" role="status">
-        "{under_way.part.label} drill over: " <strong>{drill.in_words(outcome)}</strong>
+        "{under_way.part.label} drill over: " <strong>{drill.outcome_text(outcome)}</strong>
       </p>
     }
   } else if @evening.size == rounds_per_evening and current.round.verdict() is not none {
