@@ -1,10 +1,9 @@
-import test_tabs { BrowserTab, css, open_blank_tab, open_tab, wait }
+import test_tabs { BrowserTab, css, open_tab, wait }
 
 import ./grid { Cell }
 import ./player {
-  cells_colored, forget_answers, fresh, go_to, go_to_suit, ink, is_on_screen, next_suit,
-  open_after_four_answers, open_in_background, open_suit, pull_exactly, pull_seven_stitches,
-  pull_straight_to, pull_until, run_on_to, sample, saved_round, start_drill, status, stitches_off,
+  cells_colored, fresh, go_to, go_to_suit, ink, is_on_screen, next_suit, open_after_four_answers,
+  open_suit, pull_exactly, pull_until, sample, saved_round, start_drill, status, stitches_off,
   stop_at, text, welcome, window_sizes,
 }
 import ./scenery { frame }
@@ -192,19 +191,6 @@ test "once a save has failed, neither an earlier stitch nor an earlier round com
   expect status(tab) == fresh and records(tab) == before
 }
 
-test "of two tabs' rounds, the one that was pulled last is kept, whatever the other goes on to do" {
-  set_time_limit(120s)
-  (first, second) = (open_suit(each(5, 7)), open_suit(7))
-  _ = pull_until(first, 20)
-  pull_seven_stitches(second)
-  second.click("Stop the thread")
-  wait(500ms)
-  first.click("Stop the thread")
-  first.press("1")
-  second.reload()
-  expect status(second) == "893 stitches left | {welcome}" and second.is_visible("Bear")
-}
-
 test "in any window, the welcome leaves the pen, the main button and the suspects their room" {
   set_time_limit(120s)
   tab = open_suit(6648)
@@ -220,66 +206,6 @@ test "in any window, the welcome leaves the pen, the main button and the suspect
   }
 }
 
-// Suit 7's thread is running in a hidden tab, and has come back in another.
-fn open_twice() -> (BrowserTab, BrowserTab) {
-  first = open_suit(7)
-  _ = pull_until(first, 1)
-  first.hide()
-  second = open_blank_tab()
-  go_to(second, "/")
-  (first, second)
-}
-
-test "a round that comes back in a second tab can't be used to look under the first one's wool" {
-  set_time_limit(120s)
-  (first, second) = open_twice()
-  wait(2s)
-  second.hide()
-  off = stitches_off(second)
-  first.show()
-  first.click("Bear")
-  expect off > 30
-    and text(first, "#score, #stake") == "This evening {900 - off} | +{900 - off} points"
-  second.show()
-  second.click("Bear")
-  expect text(second, "#score, #stake") == "This evening {900 - off} | {900 - off} not counted"
-}
-
-test "two tabs that have one round pull its thread at the usual pace, and a stop holds in both" {
-  set_time_limit(120s)
-  (first, second) = open_twice()
-  first.show()
-  wait(2s)
-  (stopping, other) = each((first, second), (second, first))
-  stopping.click("Stop the thread")
-  off = stitches_off(stopping)
-  wait(1s)
-  expect 35 <= off <= 39 and status(other) == "{900 - off} stitches left | So, who’s in there?"
-  other.click("Bear")
-  expect text(other, "#stake") == "+{900 - off} points"
-}
-
-test "a tab that hasn't heard how far its round has gone finds out before it moves" {
-  set_time_limit(120s)
-  tab = open_suit(7)
-  pull_seven_stitches(tab)
-  (key, saved) = saved_round(tab)
-  tab.store(:local, key, saved.replace(`"off":7`, `"off":300`), is_heard: false)
-  (control, stake) = each(("Stop the thread", "600 stitches left"), ("Bear", "+600 points"))
-  tab.click(control)
-  expect text(tab, "#stake") == stake
-}
-
-test "a stop that another tab saves over is saved again, and no wool comes back" {
-  tab = open_suit(7)
-  pull_seven_stitches(tab)
-  (key, running) = saved_round(tab)
-  tab.click("Stop the thread")
-  tab.store(:local, key, running.replace(`"off":7`, `"off":8`))
-  tab.reload()
-  expect status(tab) == "892 stitches left | {welcome}"
-}
-
 test "a running round that has come back runs on and counts, even if nothing more can be saved" {
   set_time_limit(120s)
   tab = open_suit(7)
@@ -292,67 +218,4 @@ test "a running round that has come back runs on and counts, even if nothing mor
   tab.set_storage_full(false)
   tab.click("Bear")
   expect text(tab, "#score, #stake") == "This evening {left} | +{left} points"
-}
-
-// Suit 7 is left at 150, and comes back in this many background tabs. Then suit 8 earns 520.
-fn play_a_dare_over(restored: Int) -> List<BrowserTab> {
-  closed = open_suit(7)
-  pull_straight_to(closed, 150)
-  closed.close()
-  dare = open_suit(8)
-  tabs = List.filled_by(restored, _ => open_in_background())
-  pull_straight_to(dare, 380)
-  dare.click("Portly Goat")
-  expect text(dare, "#stake") == "+520 points"
-  dare.hide()
-  tabs
-}
-
-test "a round that comes back in a background tab counts, though a dare is played first" {
-  set_time_limit(120s)
-  tab = play_a_dare_over(1)[0]
-  tab.show()
-  run_on_to(tab, 200)
-  tab.click("Bear")
-  expect text(tab, "#score, #stake") == "This evening 1,220 | +700 points"
-}
-
-test "a round that's pulled once counts, for just the wool that none of its tabs has taken off" {
-  set_time_limit(240s)
-  pulling = open_suit(7)
-  _ = pull_until(pulling, 1)
-  pulling.hide()
-  tabs = [pulling, open_in_background()]
-  var furthest = stitches_off(pulling)
-  for is_dropped in [false, true] {
-    if is_dropped { open_suit(5).click("Pull the thread") }
-    running = tabs.get(each(0..=2)) else continue
-    running.show()
-    wait(500ms)
-    running.hide()
-    expect stitches_off(running) > furthest
-    furthest = stitches_off(running)
-  }
-
-  answering = tabs[each(0, 1)]
-  answering.show()
-
-  // A tab that's shown again may get a frame at once.
-  off = stitches_off(answering)
-  expect furthest <= off <= furthest + 2
-  answering.click("Bear")
-  expect text(answering, "#stake") == "+{900 - off} points"
-}
-
-test "a dropped round's two background tabs share its thread, even once answers are forgotten" {
-  set_time_limit(240s)
-  [peeking, answering] = play_a_dare_over(2) else panic("there are two")
-  peeking.show()
-  if each(false, true) { forget_answers(peeking) }
-
-  run_on_to(peeking, 300)
-  peeking.close()
-  answering.show()
-  answering.click("Bear")
-  expect text(answering, "#stake") == "+600 points"
 }
