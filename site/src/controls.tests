@@ -1,6 +1,6 @@
 import test_tabs { css }
 
-import ./player { is_on_screen, open_suit, pull_exactly, pull_until, text, window_sizes }
+import ./player { expect_game_fits, open_suit, pull_exactly, pull_until, text, window_sizes }
 
 with test_tabs
 
@@ -37,8 +37,6 @@ test "in any window, the longer verdict leaves the pen and the main button on th
   tab.press("2")
   expect text(tab, "#message p").starts_with("The Soft-pawed Camel still matched, so that was")
   for (width, height) in window_sizes() + [(1280, 720), (1280, 800), (1366, 768)] {
-    tab.resize(width, height)
-    fits = tab.bounding_boxes(css("#stage, #advance")).all(box => is_on_screen(box, width, height))
-    expect (width, height, fits) == (width, height, true)
+    expect_game_fits(tab, width, height)
   }
 }

@@ -72,6 +72,21 @@ pub fn is_on_screen(box: BoundingBox, width: Int, height: Int) -> Bool {
   0.0 <= box.x <= F64(width) - box.width and 0.0 <= box.y <= F64(height) - box.height
 }
 
+// Resizes the window, which must then show all of the pen and the main button. From 360 by 720 up,
+// it must also show everything that `if_roomy` selects.
+pub fn expect_game_fits(tab: BrowserTab, width: Int, height: Int, if_roomy: Str? = none) {
+  tab.resize(width, height)
+  var boxes: List<BoundingBox> = [
+    tab.bounding_box(css("#stage")), tab.bounding_box(css("#advance")),
+  ]
+  if width >= 360 and height >= 720 and if_roomy is some(selector) {
+    boxes.append(tab.bounding_boxes(css(selector)))
+  }
+
+  cut_off = boxes.filter(box => not is_on_screen(box, width, height))
+  expect (width, height, cut_off) == (width, height, [])
+}
+
 pub fn text(tab: BrowserTab, selector: Str) -> Text { tab.texts(css(selector)).join(" | ") }
 
 pub fn status(tab: BrowserTab) -> Text { text(tab, "#stake, #message h2") }

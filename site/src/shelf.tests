@@ -2,9 +2,9 @@ import test_tabs { BrowserTab, css, open_tab, wait }
 
 import ./grid { Cell }
 import ./player {
-  cells_colored, fresh, go_to, go_to_suit, ink, is_on_screen, next_suit, open_after_four_answers,
-  open_suit, pull_exactly, pull_until, sample, saved_round, start_drill, status, stitches_off,
-  stop_at, text, welcome, window_sizes,
+  cells_colored, expect_game_fits, fresh, go_to, go_to_suit, ink, next_suit,
+  open_after_four_answers, open_suit, pull_exactly, pull_until, sample, saved_round, start_drill,
+  status, stitches_off, stop_at, text, welcome, window_sizes,
 }
 import ./scenery { frame }
 import ./puzzle
@@ -198,11 +198,7 @@ test "in any window, the welcome leaves the pen, the main button and the suspect
   tab.reload()
   expect tab.is_visible(welcome)
   for (width, height) in window_sizes() + [(360, 720), (390, 800), (1280, 720), (1280, 800)] {
-    tab.resize(width, height)
-    suspects = if width >= 360 and height >= 720 { ", .suspects button" } else { "" }
-    boxes = tab.bounding_boxes(css("#stage, #advance{suspects}"))
-    expect (width, height, boxes.all(box => is_on_screen(box, width, height)))
-      == (width, height, true)
+    expect_game_fits(tab, width, height, if_roomy: ".suspects button")
   }
 }
 

@@ -2,7 +2,7 @@
 import test_tabs { BrowserTab, css, wait }
 
 import ./player {
-  forget_answers, go_to_suit, is_on_screen, open_suit, pull_straight_to, start_drill, status,
+  expect_game_fits, forget_answers, go_to_suit, open_suit, pull_straight_to, start_drill, status,
   stop_at, text, welcome, window_sizes,
 }
 
@@ -133,11 +133,7 @@ test "in any window, the offer leaves the pen and the main button on the screen"
   set_time_limit(120s)
   tab = open_on_waiting_round()
   for (width, height) in window_sizes() + [(360, 720), (1280, 720), (1280, 800)] {
-    tab.resize(width, height)
-    offer = if width >= 360 and height >= 720 { ", #back" } else { "" }
-    boxes = tab.bounding_boxes(css("#stage, #advance{offer}"))
-    expect (width, height, boxes.all(box => is_on_screen(box, width, height)))
-      == (width, height, true)
+    expect_game_fits(tab, width, height, if_roomy: "#back")
     expect not tab.overflows_horizontally(css("html"))
   }
 }
